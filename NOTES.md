@@ -1,0 +1,13 @@
+# Notes
+
+## Open questions about the spec
+- The spec doesn't say which way a search runs. Both are offered: from the start of a range, and from its end.
+- The spec doesn't say whether an empty range is invalid. Here it's valid.
+
+## Rules that must always hold
+1. If my functions obey the laws, I get the same answers as I would from a plain array, element by element.
+2. The tree needs no law that the spec doesn't list. Nothing has to commute, and I don't need an update that does nothing.
+3. A search gives me the first place where my test turns true, and finds nothing only if there is none.
+4. An invalid range is refused and changes nothing, and a valid one is never refused.
+5. An update, a fold or a search calls my functions only logarithmically many times.
+6. If my samples break a law, the checker tells me, and what it shows me really does break that law.
