@@ -7,7 +7,12 @@
 
 part of segment_tree
 
-type Node<Summary: Owned + Copy, Update: Owned + Copy> { summary: Summary }
+type Node<Summary: Owned + Copy, Update: Owned + Copy> {
+  // This includes the node's own pending update, but not those of the nodes above it.
+  summary: Summary,
+  // An update that the node's children haven't had yet. It's later than any that they hold.
+  pending: Update? = none,
+}
 
 fn item_count<S: Owned + Copy, U: Owned + Copy>(nodes: [Node<S, U>]) -> Int { (nodes.size + 1) / 2 }
 
@@ -29,6 +34,7 @@ fn build<S: Owned + Copy, U: Owned + Copy>(
   nodes[0] = Node { summary: algebra.combine(nodes[1].summary, nodes[2 * half].summary) }
 }
 
+// Applies pending updates to its answer on the way back up, so that it needn't change the tree.
 fn fold_range<S: Owned + Copy, U: Owned + Copy>(
   algebra: Algebra<S, U>,
   nodes: [Node<S, U>],
@@ -41,7 +47,7 @@ fn fold_range<S: Owned + Copy, U: Owned + Copy>(
   half = size / 2
   left = nodes[1..2 * half]
   right = nodes[2 * half..]
-  if to <= half {
+  folded = if to <= half {
     fold_range(algebra, left, from, to)
   } else if from >= half {
     fold_range(algebra, right, from - half, to - half)
@@ -51,4 +57,77 @@ fn fold_range<S: Owned + Copy, U: Owned + Copy>(
       fold_range(algebra, right, from - half, to - half),
     )
   }
+
+  with_pending(algebra, nodes[0].pending, folded)
+}
+
+fn update_range<S: Owned + Copy, U: Owned + Copy>(
+  algebra: Algebra<S, U>,
+  edit nodes: [Node<S, U>],
+  from: Int,
+  to: Int,
+  update: U,
+) {
+  size = item_count(nodes)
+  if from <= 0 and size <= to {
+    update_all(algebra, edit nodes, update)
+    return
+  }
+
+  half = size / 2
+  push_down(algebra, edit nodes)
+  if from < half {
+    update_range(algebra, edit nodes[1..2 * half], from, to, update)
+  }
+
+  if to > half {
+    update_range(algebra, edit nodes[2 * half..], from - half, to - half, update)
+  }
+
+  summarize(algebra, edit nodes)
+}
+
+// Updates every item of a subtree by changing only its root.
+fn update_all<S: Owned + Copy, U: Owned + Copy>(
+  algebra: Algebra<S, U>,
+  edit nodes: [Node<S, U>],
+  update: U,
+) {
+  nodes[0].summary = algebra.apply(update, nodes[0].summary)
+
+  // A leaf would never pass its updates on, so they could grow without limit.
+  if nodes.size > 1 {
+    nodes[0].pending = followed_by(algebra, nodes[0].pending, update)
+  }
+}
+
+// Hands the root's pending update to its children. Updates needn't commute, so this has to come
+// before any later change below the root.
+fn push_down<S: Owned + Copy, U: Owned + Copy>(algebra: Algebra<S, U>, edit nodes: [Node<S, U>]) {
+  pending = nodes[0].pending.take() else return
+  half = item_count(nodes) / 2
+  update_all(algebra, edit nodes[1..2 * half], pending)
+  update_all(algebra, edit nodes[2 * half..], pending)
+}
+
+// Works out the root's summary from its children's. The root mustn't have a pending update.
+fn summarize<S: Owned + Copy, U: Owned + Copy>(algebra: Algebra<S, U>, edit nodes: [Node<S, U>]) {
+  half = item_count(nodes) / 2
+  nodes[0].summary = algebra.combine(nodes[1].summary, nodes[2 * half].summary)
+}
+
+fn with_pending<S: Owned + Copy, U: Owned + Copy>(
+  algebra: Algebra<S, U>,
+  pending: U?,
+  take summary: S,
+) -> S {
+  if pending is some(update) { algebra.apply(update, summary) } else { summary }
+}
+
+fn followed_by<S: Owned + Copy, U: Owned + Copy>(
+  algebra: Algebra<S, U>,
+  pending: U?,
+  later: U,
+) -> U {
+  if pending is some(earlier) { algebra.compose(earlier, later) } else { later }
 }

@@ -48,6 +48,12 @@ pub fn SegmentTree.fold(self, from: Int, to: Int) -> Summary fails InvalidRange 
   if from == to { @algebra.identity } else { fold_range(@algebra, @nodes, from, to) }
 }
 
+// Applies an update to each item of a range.
+pub fn SegmentTree.update(edit self, from: Int, to: Int, update: Update) fails InvalidRange {
+  check_range(from, to, @size())
+  if from < to { update_range(@algebra, edit @nodes, from, to, update) }
+}
+
 fn check_range(from: Int, to: Int, size: Int) fails InvalidRange {
   if not (0 <= from <= to <= size) { fail InvalidRange { from, to, size } }
 }

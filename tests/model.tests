@@ -1,0 +1,47 @@
+// Runs generated steps on a tree and on a plain array, and compares every answer.
+import segment_tree { InvalidRange, SegmentTree }
+import ./words
+
+type Length = Int where 0 <= it <= 40
+
+// Two numbers that `range_in` turns into a range.
+type Ends = (u8, u8)
+type Step = update(Ends) | fold(Ends)
+
+// Most of these ranges are valid, and the rest are backward or one past an end.
+fn range_in(size: Int, ends: Ends) -> (Int, Int) {
+  first = Int(ends.0) % (size + 3) - 1
+  second = Int(ends.1) % (size + 3) - 1
+  if ends.0 % 8 == 7 { (first, second) } else { (min(first, second), max(first, second)) }
+}
+
+fn is_valid(from: Int, to: Int, size: Int) -> Bool { from >= 0 and to >= from and size >= to }
+
+test "a tree agrees with a plain array" (size: Length, steps: List<Step>) {
+  var plain = words.numbered(size)
+  var tree = SegmentTree.new(words.algebra(), words.items(plain))
+  for number, step in steps {
+    match step {
+      :update(ends) => {
+        (from, to) = range_in(size, ends)
+        if is_valid(from, to, size) {
+          tree.update(from, to, ".{number}")
+          for index in from..to { plain[index] += ".{number}" }
+        } else {
+          expect tree.update(from, to, "!") fails InvalidRange { .. }
+        }
+      }
+      :fold(ends) => {
+        (from, to) = range_in(size, ends)
+        if is_valid(from, to, size) {
+          expect tree.fold(from, to) == plain[from..to]
+        } else {
+          expect tree.fold(from, to) fails InvalidRange { .. }
+        }
+      }
+    }
+
+    expect tree.fold(0, size) == plain
+    expect every index, word in plain { tree.get(index) == some([word]) }
+  }
+}

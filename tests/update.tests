@@ -1,0 +1,53 @@
+import segment_tree { Algebra, InvalidRange, SegmentTree }
+import ./words
+
+test "overlapping updates reach each item in the order that they were made" {
+  var tree = SegmentTree.new(words.algebra(), words.items(words.numbered(5)))
+  tree.update(0, 5, "a")
+  tree.update(1, 3, "b")
+  tree.update(0, 5, "c")
+  tree.update(2, 5, "d")
+  expect tree.fold(0, 5) == ["0ac", "1abc", "2abcd", "3acd", "4acd"]
+  expect tree.get(2) == some(["2abcd"])
+}
+
+test "any two updates of a small tree agree with a plain array" {
+  size = each(0..=6)
+  var plain = words.numbered(size)
+  var tree = SegmentTree.new(words.algebra(), words.items(plain))
+  for suffix in ["a", "b"] {
+    from = each(0..=size)
+    to = each(from..=size)
+    tree.update(from, to, suffix)
+    for index in from..to { plain[index] += suffix }
+  }
+
+  for from in 0..=size {
+    for to in from..=size { expect tree.fold(from, to) == plain[from..to] }
+  }
+}
+
+test "an update of an invalid range is refused, and changes nothing" {
+  var tree = SegmentTree.new(words.algebra(), words.items(["a", "b", "c"]))
+  (from, to) = each((-1, 2), (0, 4), (2, 1), (4, 4), (-1, -1), (Int.min_value(), Int.max_value()))
+  expect tree.update(from, to, "!") fails problem and problem == InvalidRange { from, to, size: 3 }
+  expect tree.fold(0, 3) == ["a", "b", "c"]
+}
+
+fn larger(left: Int, right: Int) -> Int { max(left, right) }
+fn plus(left: Int, right: Int) -> Int { left + right }
+
+// Subtracting from this identity would overflow.
+test "an update is never applied to the identity" {
+  peak = Algebra<Int, Int> {
+    identity: Int.min_value(),
+    combine: larger,
+    compose: plus,
+    apply: plus,
+  }
+
+  var tree = SegmentTree.new(peak, [3, 9, 4, 1, 5])
+  tree.update(0, 5, -10)
+  tree.update(3, 5, -1)
+  expect tree.fold(2, 5) == -6 and tree.fold(2, 2) == Int.min_value()
+}
