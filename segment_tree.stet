@@ -5,7 +5,7 @@
 
 pub module
 
-part algebra, nodes
+part algebra, nodes, search
 
 // Each item is a Summary of just itself.
 pub type SegmentTree<Summary: Owned + Copy, Update: Owned + Copy> {
@@ -52,6 +52,26 @@ pub fn SegmentTree.fold(self, from: Int, to: Int) -> Summary fails InvalidRange 
 pub fn SegmentTree.update(edit self, from: Int, to: Int, update: Update) fails InvalidRange {
   check_range(from, to, @size())
   if from < to { update_range(@algebra, edit @nodes, from, to, update) }
+}
+
+// Returns the first index in the range for which `is_reached(fold(from, index + 1))` is true, or
+// none if there isn't one. Once the test is true, it has to stay true as the fold grows.
+pub fn SegmentTree.find_first(self, from: Int, to: Int, is_reached: fn(Summary) -> Bool) -> Int?
+    fails InvalidRange {
+  check_range(from, to, @size())
+  if from == to { return none }
+  var seen = @algebra.identity
+  first_in_range(@algebra, @nodes, from, to, none, edit seen, is_reached)
+}
+
+// Returns the last index in the range for which `is_reached(fold(index, to))` is true, or none if
+// there isn't one. Once the test is true, it has to stay true as the fold grows to the left.
+pub fn SegmentTree.find_last(self, from: Int, to: Int, is_reached: fn(Summary) -> Bool) -> Int?
+    fails InvalidRange {
+  check_range(from, to, @size())
+  if from == to { return none }
+  var seen = @algebra.identity
+  last_in_range(@algebra, @nodes, from, to, none, edit seen, is_reached)
 }
 
 fn check_range(from: Int, to: Int, size: Int) fails InvalidRange {

@@ -6,7 +6,7 @@ type Length = Int where 0 <= it <= 40
 
 // Two numbers that `range_in` turns into a range.
 type Ends = (u8, u8)
-type Step = update(Ends) | fold(Ends)
+type Step = update(Ends) | fold(Ends) | search(Ends, u8)
 
 // Most of these ranges are valid, and the rest are backward or one past an end.
 fn range_in(size: Int, ends: Ends) -> (Int, Int) {
@@ -16,6 +16,24 @@ fn range_in(size: Int, ends: Ends) -> (Int, Int) {
 }
 
 fn is_valid(from: Int, to: Int, size: Int) -> Bool { from >= 0 and to >= from and size >= to }
+
+fn is_longer(run: [Text], limit: Int) -> Bool { run.sum(word => word.size) > limit }
+
+fn plain_first(plain: [Text], from: Int, to: Int, limit: Int) -> Int? {
+  for index in from..to {
+    if is_longer(plain[from..=index], limit) { return index }
+  }
+
+  none
+}
+
+fn plain_last(plain: [Text], from: Int, to: Int, limit: Int) -> Int? {
+  for index in reverse from..to {
+    if is_longer(plain[index..to], limit) { return index }
+  }
+
+  none
+}
 
 test "a tree agrees with a plain array" (size: Length, steps: List<Step>) {
   var plain = words.numbered(size)
@@ -37,6 +55,18 @@ test "a tree agrees with a plain array" (size: Length, steps: List<Step>) {
           expect tree.fold(from, to) == plain[from..to]
         } else {
           expect tree.fold(from, to) fails InvalidRange { .. }
+        }
+      }
+      :search(ends, limit) => {
+        (from, to) = range_in(size, ends)
+        if is_valid(from, to, size) {
+          first = tree.find_first(from, to, run => is_longer(run, limit))
+          last = tree.find_last(from, to, run => is_longer(run, limit))
+          expect first == plain_first(plain, from, to, limit)
+          expect last == plain_last(plain, from, to, limit)
+        } else {
+          expect tree.find_first(from, to, _ => true) fails InvalidRange { .. }
+          expect tree.find_last(from, to, _ => true) fails InvalidRange { .. }
         }
       }
     }
