@@ -5,7 +5,7 @@
 
 pub module
 
-part algebra, nodes, search
+part algebra, checker, nodes, search
 
 // Each item is a Summary of just itself.
 pub type SegmentTree<Summary: Owned + Copy, Update: Owned + Copy> {

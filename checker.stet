@@ -1,0 +1,125 @@
+// Tries the laws on the caller's samples. Passing says nothing about any other values.
+
+part of segment_tree
+
+// A law, with the samples that it was tried on. Algebra has the laws in full.
+pub type Trial<Summary: Owned + Copy, Update: Owned + Copy> =
+  | left_identity(Summary)
+  | right_identity(Summary)
+  | associativity(Summary, Summary, Summary)
+  | distribution(Update, Summary, Summary)
+  | composition(Update, Update, Summary)
+
+// A trial in which the two sides of the law came out different.
+pub data Counterexample<Summary: Owned + Copy, Update: Owned + Copy> {
+  trial: Trial<Summary, Update>,
+  left: Summary,
+  right: Summary,
+}
+
+Counterexample<Summary: Owned + Copy + Shown, Update: Owned + Copy + Shown> is Shown {
+  fn text(self) -> Text {
+    (left_side, right_side) = match @trial {
+      :left_identity(a) => ("combine(identity, {a})", "the sample")
+      :right_identity(a) => ("combine({a}, identity)", "the sample")
+      :associativity(a, b, c) =>
+        ("combine(combine({a}, {b}), {c})", "combine({a}, combine({b}, {c}))")
+      :distribution(u, a, b) =>
+        ("apply({u}, combine({a}, {b}))", "combine(apply({u}, {a}), apply({u}, {b}))")
+      :composition(u, v, a) => ("apply(compose({u}, {v}), {a})", "apply({v}, apply({u}, {a}))")
+    }
+
+    "{left_side} is {@left}, but {right_side} is {@right}"
+  }
+}
+
+// Tries each law on every choice of samples, with repeats, and returns the first counterexample.
+// That takes time that's cubic in the number of samples.
+pub fn Algebra.check_laws<Summary: Owned + Copy + Equal, Update: Owned + Copy>(
+  self,
+  summaries: [Summary],
+  updates: [Update],
+) -> Counterexample<Summary, Update>? {
+  @check_identity(summaries)
+    else @check_associativity(summaries)
+    else @check_distribution(summaries, updates)
+    else @check_composition(summaries, updates)
+}
+
+fn Algebra.check_identity<Summary: Owned + Copy + Equal, Update: Owned + Copy>(
+  self,
+  summaries: [Summary],
+) -> Counterexample<Summary, Update>? {
+  for a in summaries {
+    before = @combine(@identity, a)
+    if before != a {
+      return Counterexample { trial: :left_identity(a), left: before, right: a }
+    }
+
+    behind = @combine(a, @identity)
+    if behind != a {
+      return Counterexample { trial: :right_identity(a), left: behind, right: a }
+    }
+  }
+
+  none
+}
+
+fn Algebra.check_associativity<Summary: Owned + Copy + Equal, Update: Owned + Copy>(
+  self,
+  summaries: [Summary],
+) -> Counterexample<Summary, Update>? {
+  for a in summaries {
+    for b in summaries {
+      for c in summaries {
+        left = @combine(@combine(a, b), c)
+        right = @combine(a, @combine(b, c))
+        if left != right {
+          return Counterexample { trial: :associativity(a, b, c), left, right }
+        }
+      }
+    }
+  }
+
+  none
+}
+
+fn Algebra.check_distribution<Summary: Owned + Copy + Equal, Update: Owned + Copy>(
+  self,
+  summaries: [Summary],
+  updates: [Update],
+) -> Counterexample<Summary, Update>? {
+  for u in updates {
+    for a in summaries {
+      for b in summaries {
+        left = @apply(u, @combine(a, b))
+        right = @combine(@apply(u, a), @apply(u, b))
+        if left != right {
+          return Counterexample { trial: :distribution(u, a, b), left, right }
+        }
+      }
+    }
+  }
+
+  none
+}
+
+fn Algebra.check_composition<Summary: Owned + Copy + Equal, Update: Owned + Copy>(
+  self,
+  summaries: [Summary],
+  updates: [Update],
+) -> Counterexample<Summary, Update>? {
+  for u in updates {
+    for v in updates {
+      for a in summaries {
+        left = @apply(@compose(u, v), a)
+        right = @apply(v, @apply(u, a))
+        if left != right {
+          return Counterexample { trial: :composition(u, v, a), left, right }
+        }
+      }
+    }
+  }
+
+  none
+}

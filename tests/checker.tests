@@ -1,0 +1,76 @@
+import segment_tree { Algebra, Counterexample }
+import ./words
+
+fn plus(left: Int, right: Int) -> Int { left + right }
+fn times(left: Int, right: Int) -> Int { left * right }
+fn distance(left: Int, right: Int) -> Int { (left - right).abs() }
+fn first(left: Int, _right: Int) -> Int { left }
+fn second(_left: Int, right: Int) -> Int { right }
+
+// Sums that can be scaled. Each test below breaks one part of it.
+fn sums() -> Algebra<Int, Int> {
+  Algebra { identity: 0, combine: plus, compose: times, apply: times }
+}
+
+test "lawful functions pass, even if nothing commutes" {
+  expect sums().check_laws([-3, 0, 1, 7], [-1, 0, 2]) is none
+  expect words.algebra().check_laws([[], ["a"], ["b", "c"]], ["", "x", "y"]) is none
+}
+
+test "an identity that fails on either side is found" {
+  on_left = try Algebra { ..sums(), combine: first }.check_laws([0, 4], [])
+  expect on_left == Counterexample { trial: :left_identity(4), left: 0, right: 4 }
+  expect "{on_left}" == "combine(identity, 4) is 0, but the sample is 4"
+
+  on_right = try Algebra { ..sums(), combine: second }.check_laws([0, 4], [])
+  expect on_right == Counterexample { trial: :right_identity(4), left: 0, right: 4 }
+  expect "{on_right}" == "combine(4, identity) is 0, but the sample is 4"
+}
+
+test "combining that isn't associative is found" {
+  found = try Algebra { ..sums(), combine: distance }.check_laws([1, 2], [])
+  expect found == Counterexample { trial: :associativity(1, 1, 2), left: 2, right: 0 }
+  expect "{found}" == "combine(combine(1, 1), 2) is 2, but combine(1, combine(1, 2)) is 0"
+}
+
+// Adding to each item of a sum needs a summary that counts its items.
+test "an update that doesn't distribute is found" {
+  found = try Algebra { ..sums(), compose: plus, apply: plus }.check_laws([1, 2], [0, 5])
+  expect found == Counterexample { trial: :distribution(5, 1, 1), left: 7, right: 12 }
+  expect "{found}" == "apply(5, combine(1, 1)) is 7, but combine(apply(5, 1), apply(5, 1)) is 12"
+}
+
+test "a composed update that doesn't act like its parts is found" {
+  found = try Algebra { ..sums(), compose: plus }.check_laws([1], [2, 3])
+  expect found == Counterexample { trial: :composition(2, 3, 1), left: 5, right: 6 }
+  expect "{found}" == "apply(compose(2, 3), 1) is 5, but apply(3, apply(2, 1)) is 6"
+}
+
+fn backward(earlier: Text, later: Text) -> Text { later + earlier }
+
+test "updates that are composed in the wrong order are found" {
+  found = try Algebra { ..words.algebra(), compose: backward }.check_laws([["a"]], ["x", "y"])
+  expect found.trial == :composition("x", "y", ["a"])
+  expect found.left == ["ayx"] and found.right == ["axy"]
+}
+
+test "passing says nothing beyond the samples" {
+  broken = Algebra { ..sums(), compose: plus }
+  expect broken.check_laws([1, 5], [2]) is none
+  expect broken.check_laws([], []) is none
+}
+
+fn float_plus(left: F64, right: F64) -> F64 { left + right }
+fn float_times(left: F64, right: F64) -> F64 { left * right }
+
+test "rounding counts as a difference" {
+  floats = Algebra<F64, F64> {
+    identity: 0.0,
+    combine: float_plus,
+    compose: float_times,
+    apply: float_times,
+  }
+
+  found = try floats.check_laws([0.1, 0.2, 0.3], [])
+  expect found.trial is :associativity(_, _, _)
+}
