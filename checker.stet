@@ -123,3 +123,39 @@ fn Algebra.check_composition<Summary: Owned + Copy + Equal, Update: Owned + Copy
 
   none
 }
+
+// Which way a search's fold grows: `forward` for find_first, and `backward` for find_last.
+pub type Direction = forward | backward
+
+// A search's test was true of `reached`, and false of `extended`, which is that run of items with
+// `added` at its growing end.
+pub data Relapse<Summary: Owned + Copy> { reached: Summary, added: Summary, extended: Summary }
+
+Relapse<Summary: Owned + Copy + Shown> is Shown {
+  fn text(self) -> Text {
+    "the test is true of {@reached}, but adding {@added} gives {@extended}, of which it's false"
+  }
+}
+
+// Tries whether a search's test stays true once it's true, on every pair of samples, and returns
+// the first pair for which it doesn't.
+pub fn Algebra.check_search_test(
+  self,
+  summaries: [Summary],
+  direction: Direction,
+  is_reached: fn(Summary) -> Bool,
+) -> Relapse<Summary>? {
+  for reached in summaries {
+    if not is_reached(reached) { continue }
+    for added in summaries {
+      extended = match direction {
+        :forward => @combine(reached, added)
+        :backward => @combine(added, reached)
+      }
+
+      if not is_reached(extended) { return Relapse { reached, added, extended } }
+    }
+  }
+
+  none
+}

@@ -1,4 +1,4 @@
-import segment_tree { Algebra, Counterexample }
+import segment_tree { Algebra, Counterexample, Relapse }
 import ./words
 
 fn plus(left: Int, right: Int) -> Int { left + right }
@@ -73,4 +73,21 @@ test "rounding counts as a difference" {
 
   found = try floats.check_laws([0.1, 0.2, 0.3], [])
   expect found.trial is :associativity(_, _, _)
+}
+
+test "a threshold on a sum stays true only if no item is negative" {
+  expect sums().check_search_test([0, 3, 12], each(:forward, :backward), sum => sum > 10) is none
+
+  found = try sums().check_search_test([0, -3, 12], :forward, sum => sum > 10)
+  expect found == Relapse { reached: 12, added: -3, extended: 9 }
+  expect "{found}" == "the test is true of 12, but adding -3 gives 9, of which it's false"
+}
+
+test "a test can suit one direction and not the other" {
+  algebra = words.algebra()
+  samples = words.items(["a", "b"])
+  expect algebra.check_search_test(samples, :forward, run => run[0] == "a") is none
+
+  found = try algebra.check_search_test(samples, :backward, run => run[0] == "a")
+  expect found.extended == ["b", "a"]
 }
