@@ -17,3 +17,66 @@ pub data Algebra<Summary: Owned + Copy, Update: Owned + Copy> {
   // Returns what a run's summary becomes when each of its items is updated.
   apply: fn(update: Update, summary: Summary) -> Summary,
 }
+
+// The rest of this file defines the words that the claims use. None of it is compiled.
+
+// Whether the laws hold of all values.
+pub spec fn Algebra.is_lawful(self) -> Bool {
+  @has_identity() and @is_associative() and @distributes() and @composes()
+}
+
+spec fn Algebra.has_identity(self) -> Bool {
+  every a: Summary {
+    identical(@combine(@identity, a), a) and identical(@combine(a, @identity), a)
+  }
+}
+
+spec fn Algebra.is_associative(self) -> Bool {
+  every a: Summary {
+    every b: Summary {
+      every c: Summary {
+        identical(@combine(@combine(a, b), c), @combine(a, @combine(b, c)))
+      }
+    }
+  }
+}
+
+spec fn Algebra.distributes(self) -> Bool {
+  every u: Update {
+    every a: Summary {
+      every b: Summary {
+        identical(@apply(u, @combine(a, b)), @combine(@apply(u, a), @apply(u, b)))
+      }
+    }
+  }
+}
+
+spec fn Algebra.composes(self) -> Bool {
+  every u: Update {
+    every v: Update {
+      every a: Summary {
+        identical(@apply(@compose(u, v), a), @apply(v, @apply(u, a)))
+      }
+    }
+  }
+}
+
+// The fold of a plain array, one item at a time from the left.
+pub spec fn Algebra.plain_fold(self, items: [Summary]) -> Summary {
+  if items.size == 0 { return @identity }
+  @combine(@plain_fold(items[..items.size - 1]), items[items.size - 1])
+}
+
+// Whether `updated` is what a plain array becomes when each item of a range gets an update.
+pub spec fn Algebra.is_plain_update(
+  self,
+  items: [Summary],
+  from: Int,
+  to: Int,
+  update: Update,
+  updated: [Summary],
+) -> Bool {
+  updated.size == items.size and every index, item in items {
+    identical(updated[index], if from <= index < to { @apply(update, item) } else { item })
+  }
+}

@@ -5,13 +5,14 @@
 
 pub module
 
-part algebra, checker, nodes, search
+part algebra, checker, lemmas, nodes, search
 
 // Each item is a Summary of just itself.
 pub type SegmentTree<Summary: Owned + Copy, Update: Owned + Copy> {
-  algebra: Algebra<Summary, Update>,
+  pub readonly algebra: Algebra<Summary, Update>,
   nodes: List<Node<Summary, Update>>,
-}
+} where nodes.size == 0 or nodes.size % 2 == 1
+  claim if @algebra.is_lawful() and @nodes.size > 0 { is_sound(@algebra, @nodes) }
 
 // A range is valid if 0 <= from <= to <= size.
 pub data InvalidRange { from: Int, to: Int, size: Int }
@@ -25,6 +26,8 @@ pub fn SegmentTree.new(
   take algebra: Algebra<Summary, Update>,
   items: [Summary],
 ) -> SegmentTree<Summary, Update> {
+  claim identical(result.items(), items) and identical(result.algebra, old algebra)
+
   var nodes = List<Node<Summary, Update>>()
   if not items.is_empty() {
     nodes = List.filled(2 * items.size - 1, Node { summary: algebra.identity })
@@ -35,21 +38,40 @@ pub fn SegmentTree.new(
 }
 
 // Returns the number of items, which never changes.
-pub fn SegmentTree.size(self) -> Int { item_count(@nodes) }
+pub fn SegmentTree.size(self) -> Int {
+  claim result == @items().size
+
+  item_count(@nodes)
+}
 
 // Returns the item at a position, or none if there is no such position.
 pub fn SegmentTree.get(self, index: Int) -> Summary? {
+  claim (result is not none) == (0 <= index < @size())
+  claim if @algebra.is_lawful() { identical(result, @items().get(index)) }
+
   if 0 <= index < @size() { fold_range(@algebra, @nodes, index, index + 1) } else { none }
 }
 
 // Combines the items of a range from left to right. An empty range gives the identity.
 pub fn SegmentTree.fold(self, from: Int, to: Int) -> Summary fails InvalidRange {
+  claim succeeds == (0 <= from <= to <= @size())
+  claim if succeeds and @algebra.is_lawful() {
+    identical(result, @algebra.plain_fold(@items()[from..to]))
+  }
+
   check_range(from, to, @size())
   if from == to { @algebra.identity } else { fold_range(@algebra, @nodes, from, to) }
 }
 
 // Applies an update to each item of a range.
 pub fn SegmentTree.update(edit self, from: Int, to: Int, update: Update) fails InvalidRange {
+  claim succeeds == (0 <= from <= to <= old @size())
+  claim if fails { identical(self, old self) }
+  claim @size() == old @size() and identical(@algebra, old @algebra)
+  claim if succeeds and @algebra.is_lawful() {
+    @algebra.is_plain_update(old @items(), from, to, update, @items())
+  }
+
   check_range(from, to, @size())
   if from < to { update_range(@algebra, edit @nodes, from, to, update) }
 }
@@ -76,4 +98,9 @@ pub fn SegmentTree.find_last(self, from: Int, to: Int, is_reached: fn(Summary) -
 
 fn check_range(from: Int, to: Int, size: Int) fails InvalidRange {
   if not (0 <= from <= to <= size) { fail InvalidRange { from, to, size } }
+}
+
+// The plain array that the tree stands for. Only claims can use this.
+pub spec fn SegmentTree.items(self) -> [Summary] {
+  if @nodes.size == 0 { [] } else { items_of(@algebra, @nodes) }
 }
