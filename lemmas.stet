@@ -51,9 +51,9 @@ spec fn has_sound_children<S: Owned + Copy, U: Owned + Copy>(
 
 // The items of a range that may stick out at either end.
 spec fn within<S: Owned + Copy>(items: [S], from: Int, to: Int) -> [S] {
-  require from <= to, from <= items.size, 0 <= to
+  require from <= to
 
-  items[max(from, 0)..min(to, items.size)]
+  items[min(max(from, 0), items.size)..min(max(to, 0), items.size)]
 }
 
 proof fn fold_splits<S: Owned + Copy, U: Owned + Copy>(
@@ -238,4 +238,130 @@ proof fn halves_update<S: Owned + Copy, U: Owned + Copy>(
     update,
     items_of(algebra, updated),
   )
+}
+
+// A subtree's items, as a search sees them.
+spec fn items_under<S: Owned + Copy, U: Owned + Copy>(
+  algebra: Algebra<S, U>,
+  above: U?,
+  nodes: [Node<S, U>],
+) -> [S] {
+  require nodes.size % 2 == 1
+  claim result.size == (nodes.size + 1) / 2
+
+  all_with_pending(algebra, above, items_of(algebra, nodes))
+}
+
+proof fn root_under<S: Owned + Copy, U: Owned + Copy>(
+  algebra: Algebra<S, U>,
+  above: U?,
+  nodes: [Node<S, U>],
+) {
+  require nodes.size % 2 == 1, algebra.is_lawful(), is_sound(algebra, nodes)
+  claim identical(
+    with_pending(algebra, above, nodes[0].summary),
+    algebra.plain_fold(items_under(algebra, above, nodes)),
+  )
+  claim if nodes.size == 1 {
+    identical(with_pending(algebra, above, nodes[0].summary), items_under(algebra, above, nodes)[0])
+  }
+
+  root_is_fold(algebra, nodes)
+  if above is some(update) { fold_distributes(algebra, update, items_of(algebra, nodes)) }
+}
+
+proof fn children_under<S: Owned + Copy, U: Owned + Copy>(
+  algebra: Algebra<S, U>,
+  above: U?,
+  nodes: [Node<S, U>],
+) {
+  spec half = (nodes.size + 1) / 4
+  spec below = pending_for_children(algebra, nodes[0].pending, above)
+
+  require nodes.size % 2 == 1, nodes.size > 1, algebra.is_lawful()
+
+  claim identical(
+    items_under(algebra, above, nodes),
+    items_under(algebra, below, nodes[1..2 * half])
+      + items_under(algebra, below, nodes[2 * half..]),
+  )
+
+  children = items_of(algebra, nodes[1..2 * half]) + items_of(algebra, nodes[2 * half..])
+  if above is some(later) { pending_composes(algebra, nodes[0].pending, later, children) }
+  prove identical(items_under(algebra, above, nodes), all_with_pending(algebra, below, children))
+}
+
+// The fold of a range of a subtree, as a search sees it.
+spec fn fold_under<S: Owned + Copy, U: Owned + Copy>(
+  algebra: Algebra<S, U>,
+  above: U?,
+  nodes: [Node<S, U>],
+  from: Int,
+  to: Int,
+) -> S {
+  require nodes.size % 2 == 1, from <= to
+
+  algebra.plain_fold(within(items_under(algebra, above, nodes), from, to))
+}
+
+// How that fold follows from the same range's folds in the two children.
+proof fn search_step<S: Owned + Copy, U: Owned + Copy>(
+  algebra: Algebra<S, U>,
+  above: U?,
+  nodes: [Node<S, U>],
+  from: Int,
+  to: Int,
+) {
+  spec half = (nodes.size + 1) / 4
+  spec below = pending_for_children(algebra, nodes[0].pending, above)
+
+  require nodes.size % 2 == 1, algebra.is_lawful(), from <= to
+
+  claim if nodes.size > 1 {
+    identical(
+      fold_under(algebra, above, nodes, from, to),
+      algebra.combine(
+        fold_under(algebra, below, nodes[1..2 * half], from, to),
+        fold_under(algebra, below, nodes[2 * half..], from - half, to - half),
+      ),
+    )
+  }
+
+  if nodes.size > 1 {
+    left = items_under(algebra, below, nodes[1..2 * half])
+    right = items_under(algebra, below, nodes[2 * half..])
+    children_under(algebra, above, nodes)
+    prove identical(
+      within(left + right, from, to),
+      within(left, from, to) + within(right, from - half, to - half),
+    )
+    fold_splits(algebra, within(left, from, to), within(right, from - half, to - half))
+  }
+}
+
+// A fold is a shorter one with one more item, at either end.
+proof fn one_more<S: Owned + Copy, U: Owned + Copy>(tree: SegmentTree<S, U>, from: Int, to: Int) {
+  spec items = tree.items()
+
+  require tree.algebra.is_lawful(), 0 <= from < to <= items.size
+
+  claim identical(
+    tree.plain_fold(from, to),
+    tree.algebra.combine(tree.plain_fold(from, to - 1), items[to - 1]),
+  )
+  claim identical(
+    tree.plain_fold(from, to),
+    tree.algebra.combine(items[from], tree.plain_fold(from + 1, to)),
+  )
+
+  prove identical(items[from..to], items[from..from + 1] + items[from + 1..to])
+  fold_splits(tree.algebra, items[from..from + 1], items[from + 1..to])
+}
+
+// A condition that stays true is settled by the one place where it turns.
+proof fn turns_true_at(from: Int, to: Int, turn: Int, holds: fn(Int) -> Bool) {
+  require from <= turn <= to, turn == from or not holds(turn - 1), turn == to or holds(turn)
+  claim if stays_true(from, to, holds) {
+    every index in from..to { holds(index) == (turn <= index) }
+  }
 }

@@ -15,6 +15,29 @@ fn first_in_range<S: Owned + Copy, U: Owned + Copy>(
   edit seen: S,
   is_reached: fn(S) -> Bool,
 ) -> Int? {
+  proved require nodes.size % 2 == 1, from < to, from < item_count(nodes), 0 < to
+  claim if result is some(index) { max(from, 0) <= index < min(to, item_count(nodes)) }
+  claim if result == max(from, 0) { identical(seen, old seen) } else { not is_reached(seen) }
+  claim if algebra.is_lawful() and is_sound(algebra, nodes) {
+    identical(
+      seen,
+      algebra.combine(old seen, fold_under(algebra, above, nodes, from, result else to)),
+    )
+  } by {
+    search_step(algebra, above, nodes, from, result else to)
+  }
+
+  claim if algebra.is_lawful() and is_sound(algebra, nodes) and result is some(index) {
+    is_reached(algebra.combine(seen, items_under(algebra, above, nodes)[index]))
+  }
+
+  claim terminates
+
+  proof if algebra.is_lawful() and is_sound(algebra, nodes) {
+    root_under(algebra, above, nodes)
+    if nodes.size > 1 { children_under(algebra, above, nodes) }
+  }
+
   size = item_count(nodes)
   if from <= 0 and size <= to {
     extended = algebra.combine(seen, with_pending(algebra, above, nodes[0].summary))
@@ -29,6 +52,7 @@ fn first_in_range<S: Owned + Copy, U: Owned + Copy>(
   half = size / 2
   below = pending_for_children(algebra, nodes[0].pending, above)
   if from < half {
+    // allow(deep-input): each call has half as many items
     found = first_in_range(algebra, nodes[1..2 * half], from, to, below, edit seen, is_reached)
     if found is not none { return found }
   }
@@ -47,6 +71,34 @@ fn last_in_range<S: Owned + Copy, U: Owned + Copy>(
   edit seen: S,
   is_reached: fn(S) -> Bool,
 ) -> Int? {
+  proved require nodes.size % 2 == 1, from < to, from < item_count(nodes), 0 < to
+  claim if result is some(index) { max(from, 0) <= index < min(to, item_count(nodes)) }
+  claim if result == min(to, item_count(nodes)) - 1 {
+    identical(seen, old seen)
+  } else {
+    not is_reached(seen)
+  }
+
+  claim if algebra.is_lawful() and is_sound(algebra, nodes) {
+    identical(
+      seen,
+      algebra.combine(fold_under(algebra, above, nodes, 1 + (result else from - 1), to), old seen),
+    )
+  } by {
+    search_step(algebra, above, nodes, 1 + (result else from - 1), to)
+  }
+
+  claim if algebra.is_lawful() and is_sound(algebra, nodes) and result is some(index) {
+    is_reached(algebra.combine(items_under(algebra, above, nodes)[index], seen))
+  }
+
+  claim terminates
+
+  proof if algebra.is_lawful() and is_sound(algebra, nodes) {
+    root_under(algebra, above, nodes)
+    if nodes.size > 1 { children_under(algebra, above, nodes) }
+  }
+
   size = item_count(nodes)
   if from <= 0 and size <= to {
     extended = algebra.combine(with_pending(algebra, above, nodes[0].summary), seen)
@@ -62,6 +114,8 @@ fn last_in_range<S: Owned + Copy, U: Owned + Copy>(
   below = pending_for_children(algebra, nodes[0].pending, above)
   if to > half {
     right = nodes[2 * half..]
+
+    // allow(deep-input): each call has half as many items
     found = last_in_range(algebra, right, from - half, to - half, below, edit seen, is_reached)
     if found is some(index) { return half + index }
   }

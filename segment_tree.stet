@@ -55,9 +55,7 @@ pub fn SegmentTree.get(self, index: Int) -> Summary? {
 // Combines the items of a range from left to right. An empty range gives the identity.
 pub fn SegmentTree.fold(self, from: Int, to: Int) -> Summary fails InvalidRange {
   claim succeeds == (0 <= from <= to <= @size())
-  claim if succeeds and @algebra.is_lawful() {
-    identical(result, @algebra.plain_fold(@items()[from..to]))
-  }
+  claim if succeeds and @algebra.is_lawful() { identical(result, @plain_fold(from, to)) }
 
   check_range(from, to, @size())
   if from == to { @algebra.identity } else { fold_range(@algebra, @nodes, from, to) }
@@ -80,20 +78,56 @@ pub fn SegmentTree.update(edit self, from: Int, to: Int, update: Update) fails I
 // none if there isn't one. Once the test is true, it has to stay true as the fold grows.
 pub fn SegmentTree.find_first(self, from: Int, to: Int, is_reached: fn(Summary) -> Bool) -> Int?
     fails InvalidRange {
+  claim succeeds == (0 <= from <= to <= @size())
+  claim if succeeds and result is some(index) { from <= index < to }
+  claim if succeeds
+      and @algebra.is_lawful()
+      and stays_true(from, to, index => is_reached(@plain_fold(from, index + 1))) {
+    every index in from..to {
+      is_reached(@plain_fold(from, index + 1)) == (result is some(first) and first <= index)
+    }
+  }
+
   check_range(from, to, @size())
   if from == to { return none }
   var seen = @algebra.identity
-  first_in_range(@algebra, @nodes, from, to, none, edit seen, is_reached)
+  found = first_in_range(@algebra, @nodes, from, to, none, edit seen, is_reached)
+  proof if @algebra.is_lawful() {
+    stop = found else to
+    prove identical(seen, @plain_fold(from, stop))
+    if stop < to { one_more(self, from, stop + 1) }
+    turns_true_at(from, to, stop, index => is_reached(@plain_fold(from, index + 1)))
+  }
+
+  found
 }
 
 // Returns the last index in the range for which `is_reached(fold(index, to))` is true, or none if
 // there isn't one. Once the test is true, it has to stay true as the fold grows to the left.
 pub fn SegmentTree.find_last(self, from: Int, to: Int, is_reached: fn(Summary) -> Bool) -> Int?
     fails InvalidRange {
+  claim succeeds == (0 <= from <= to <= @size())
+  claim if succeeds and result is some(index) { from <= index < to }
+  claim if succeeds
+      and @algebra.is_lawful()
+      and stays_true(from, to, index => not is_reached(@plain_fold(index, to))) {
+    every index in from..to {
+      is_reached(@plain_fold(index, to)) == (result is some(last) and index <= last)
+    }
+  }
+
   check_range(from, to, @size())
   if from == to { return none }
   var seen = @algebra.identity
-  last_in_range(@algebra, @nodes, from, to, none, edit seen, is_reached)
+  found = last_in_range(@algebra, @nodes, from, to, none, edit seen, is_reached)
+  proof if @algebra.is_lawful() {
+    stop = 1 + (found else from - 1)
+    prove identical(seen, @plain_fold(stop, to))
+    if from < stop { one_more(self, stop - 1, to) }
+    turns_true_at(from, to, stop, index => not is_reached(@plain_fold(index, to)))
+  }
+
+  found
 }
 
 fn check_range(from: Int, to: Int, size: Int) fails InvalidRange {
@@ -103,4 +137,18 @@ fn check_range(from: Int, to: Int, size: Int) fails InvalidRange {
 // The plain array that the tree stands for. Only claims can use this.
 pub spec fn SegmentTree.items(self) -> [Summary] {
   if @nodes.size == 0 { [] } else { items_of(@algebra, @nodes) }
+}
+
+// The fold of a range of that array. The claims only ask about valid ranges.
+pub spec fn SegmentTree.plain_fold(self, from: Int, to: Int) -> Summary {
+  @algebra.plain_fold(if 0 <= from <= to <= @items().size { @items()[from..to] } else { [] })
+}
+
+// Whether a condition that's true at one index of a range is true at every later one.
+pub spec fn stays_true(from: Int, to: Int, holds: fn(Int) -> Bool) -> Bool {
+  every later in from..to {
+    every earlier in from..later {
+      if holds(earlier) { holds(later) }
+    }
+  }
 }
