@@ -40,6 +40,9 @@ pub fn Algebra.check_laws<Summary: Owned + Copy + Equal, Update: Owned + Copy>(
   summaries: [Summary],
   updates: [Update],
 ) -> Counterexample<Summary, Update>? {
+  claim (result is none) == @is_lawful_on(summaries, updates)
+  claim if result is some(found) { @is_broken_by(found) }
+
   @check_identity(summaries)
     else @check_associativity(summaries)
     else @check_distribution(summaries, updates)
@@ -50,6 +53,9 @@ fn Algebra.check_identity<Summary: Owned + Copy + Equal, Update: Owned + Copy>(
   self,
   summaries: [Summary],
 ) -> Counterexample<Summary, Update>? {
+  claim (result is none) == @has_identity_on(summaries)
+  claim if result is some(found) { @is_broken_by(found) }
+
   for a in summaries {
     before = @combine(@identity, a)
     if before != a {
@@ -69,9 +75,18 @@ fn Algebra.check_associativity<Summary: Owned + Copy + Equal, Update: Owned + Co
   self,
   summaries: [Summary],
 ) -> Counterexample<Summary, Update>? {
-  for a in summaries {
-    for b in summaries {
-      for c in summaries {
+  claim (result is none) == @is_associative_on(summaries, summaries, summaries)
+  claim if result is some(found) { @is_broken_by(found) }
+
+  for i, a in summaries {
+    invariant @is_associative_on(summaries[..i], summaries, summaries)
+
+    for j, b in summaries {
+      invariant @is_associative_on([a], summaries[..j], summaries)
+
+      for k, c in summaries {
+        invariant @is_associative_on([a], [b], summaries[..k])
+
         left = @combine(@combine(a, b), c)
         right = @combine(a, @combine(b, c))
         if left != right {
@@ -89,9 +104,18 @@ fn Algebra.check_distribution<Summary: Owned + Copy + Equal, Update: Owned + Cop
   summaries: [Summary],
   updates: [Update],
 ) -> Counterexample<Summary, Update>? {
-  for u in updates {
-    for a in summaries {
-      for b in summaries {
+  claim (result is none) == @distributes_on(updates, summaries, summaries)
+  claim if result is some(found) { @is_broken_by(found) }
+
+  for i, u in updates {
+    invariant @distributes_on(updates[..i], summaries, summaries)
+
+    for j, a in summaries {
+      invariant @distributes_on([u], summaries[..j], summaries)
+
+      for k, b in summaries {
+        invariant @distributes_on([u], [a], summaries[..k])
+
         left = @apply(u, @combine(a, b))
         right = @combine(@apply(u, a), @apply(u, b))
         if left != right {
@@ -109,9 +133,18 @@ fn Algebra.check_composition<Summary: Owned + Copy + Equal, Update: Owned + Copy
   summaries: [Summary],
   updates: [Update],
 ) -> Counterexample<Summary, Update>? {
-  for u in updates {
-    for v in updates {
-      for a in summaries {
+  claim (result is none) == @composes_on(updates, updates, summaries)
+  claim if result is some(found) { @is_broken_by(found) }
+
+  for i, u in updates {
+    invariant @composes_on(updates[..i], updates, summaries)
+
+    for j, v in updates {
+      invariant @composes_on([u], updates[..j], summaries)
+
+      for k, a in summaries {
+        invariant @composes_on([u], [v], summaries[..k])
+
         left = @apply(@compose(u, v), a)
         right = @apply(v, @apply(u, a))
         if left != right {
@@ -145,6 +178,23 @@ pub fn Algebra.check_search_test(
   direction: Direction,
   is_reached: fn(Summary) -> Bool,
 ) -> Relapse<Summary>? {
+  claim (result is none) == every a in summaries {
+    every b in summaries {
+      if is_reached(a) {
+        is_reached(if direction == :forward { @combine(a, b) } else { @combine(b, a) })
+      }
+    }
+  }
+
+  claim if result is some(Relapse { reached, added, extended }) {
+    is_reached(reached)
+      and not is_reached(extended)
+      and identical(
+        extended,
+        if direction == :forward { @combine(reached, added) } else { @combine(added, reached) },
+      )
+  }
+
   for reached in summaries {
     if not is_reached(reached) { continue }
     for added in summaries {
@@ -158,4 +208,82 @@ pub fn Algebra.check_search_test(
   }
 
   none
+}
+
+// The rest of this file defines the words that the claims use. None of it is compiled.
+
+// Whether every law holds of every choice of samples.
+pub spec fn Algebra.is_lawful_on<Summary: Owned + Copy + Equal, Update: Owned + Copy>(
+  self,
+  summaries: [Summary],
+  updates: [Update],
+) -> Bool {
+  @has_identity_on(summaries)
+    and @is_associative_on(summaries, summaries, summaries)
+    and @distributes_on(updates, summaries, summaries)
+    and @composes_on(updates, updates, summaries)
+}
+
+spec fn Algebra.has_identity_on<Summary: Owned + Copy + Equal, Update: Owned + Copy>(
+  self,
+  summaries: [Summary],
+) -> Bool {
+  every a in summaries { @combine(@identity, a) == a and @combine(a, @identity) == a }
+}
+
+spec fn Algebra.is_associative_on<Summary: Owned + Copy + Equal, Update: Owned + Copy>(
+  self,
+  firsts: [Summary],
+  seconds: [Summary],
+  thirds: [Summary],
+) -> Bool {
+  every a in firsts {
+    every b in seconds {
+      every c in thirds { @combine(@combine(a, b), c) == @combine(a, @combine(b, c)) }
+    }
+  }
+}
+
+spec fn Algebra.distributes_on<Summary: Owned + Copy + Equal, Update: Owned + Copy>(
+  self,
+  firsts: [Update],
+  seconds: [Summary],
+  thirds: [Summary],
+) -> Bool {
+  every u in firsts {
+    every a in seconds {
+      every b in thirds {
+        @apply(u, @combine(a, b)) == @combine(@apply(u, a), @apply(u, b))
+      }
+    }
+  }
+}
+
+spec fn Algebra.composes_on<Summary: Owned + Copy + Equal, Update: Owned + Copy>(
+  self,
+  firsts: [Update],
+  seconds: [Update],
+  thirds: [Summary],
+) -> Bool {
+  every u in firsts {
+    every v in seconds {
+      every a in thirds { @apply(@compose(u, v), a) == @apply(v, @apply(u, a)) }
+    }
+  }
+}
+
+// Whether a counterexample holds the two sides of its law, and they differ.
+pub spec fn Algebra.is_broken_by<Summary: Owned + Copy + Equal, Update: Owned + Copy>(
+  self,
+  found: Counterexample<Summary, Update>,
+) -> Bool {
+  sides = match found.trial {
+    :left_identity(a) => (@combine(@identity, a), a)
+    :right_identity(a) => (@combine(a, @identity), a)
+    :associativity(a, b, c) => (@combine(@combine(a, b), c), @combine(a, @combine(b, c)))
+    :distribution(u, a, b) => (@apply(u, @combine(a, b)), @combine(@apply(u, a), @apply(u, b)))
+    :composition(u, v, a) => (@apply(@compose(u, v), a), @apply(v, @apply(u, a)))
+  }
+
+  identical((found.left, found.right), sides) and found.left != found.right
 }
