@@ -18,6 +18,12 @@ pub data Algebra<Summary: Owned + Copy, Update: Owned + Copy> {
   apply: fn(update: Update, summary: Summary) -> Summary,
 }
 
+// The tree calls the three functions only through these, so that claims can count the calls.
+
+fn Algebra.call_combine(self, left: Summary, right: Summary) -> Summary { @combine(left, right) }
+fn Algebra.call_compose(self, earlier: Update, later: Update) -> Update { @compose(earlier, later) }
+fn Algebra.call_apply(self, update: Update, summary: Summary) -> Summary { @apply(update, summary) }
+
 // The rest of this file defines the words that the claims use. None of it is compiled.
 
 // Whether the laws hold of all values.
@@ -79,4 +85,17 @@ pub spec fn Algebra.is_plain_update(
   updated.size == items.size and every index, item in items {
     identical(updated[index], if from <= index < to { @apply(update, item) } else { item })
   }
+}
+
+// How many times the function that makes the claim has called the algebra's functions.
+spec fn operations() -> Int {
+  Algebra.call_combine.calls.size + Algebra.call_compose.calls.size + Algebra.call_apply.calls.size
+}
+
+// The logarithm to base 2, rounded up, which is the height of a tree of that many items.
+pub spec fn height(size: Int) -> Int {
+  decreases max(size, 0)
+  claim result >= 0
+
+  if size <= 1 { 0 } else { 1 + height((size + 1) / 2) }
 }

@@ -365,3 +365,24 @@ proof fn turns_true_at(from: Int, to: Int, turn: Int, holds: fn(Int) -> Bool) {
     every index in from..to { holds(index) == (turn <= index) }
   }
 }
+
+proof fn height_grows(small: Int, large: Int) {
+  about height(small), height(large)
+
+  decreases max(large, 0)
+
+  claim if small <= large { height(small) <= height(large) }
+
+  if 1 < small <= large { height_grows((small + 1) / 2, (large + 1) / 2) }
+}
+
+// A limit on the nodes that a range covers only in part. There's a path of them down to each end
+// of the range that's inside the subtree.
+spec fn cut_nodes(size: Int, from: Int, to: Int) -> Int {
+  (if 0 < from { height(size) } else { 0 }) + (if to < size { height(size) } else { 0 })
+}
+
+// Besides the nodes that its range cuts, a search follows one path down to the item that it finds.
+spec fn search_limit(size: Int, from: Int, to: Int, is_found: Bool) -> Int {
+  3 * cut_nodes(size, from, to) + (if is_found { 5 * height(size) } else { 0 }) + 2
+}

@@ -23,6 +23,7 @@ fn build<S: Owned + Copy, U: Owned + Copy>(
 ) {
   require nodes.size == 2 * items.size - 1
   claim identical(items_of(algebra, nodes), items) and is_sound(algebra, nodes)
+  claim operations() <= items.size - 1
   claim terminates
 
   if items.size == 1 {
@@ -35,7 +36,7 @@ fn build<S: Owned + Copy, U: Owned + Copy>(
   // allow(deep-input): each call has half as many items
   build(algebra, edit nodes[1..2 * half], items[..half])
   build(algebra, edit nodes[2 * half..], items[half..])
-  nodes[0] = Node { summary: algebra.combine(nodes[1].summary, nodes[2 * half].summary) }
+  nodes[0] = Node { summary: algebra.call_combine(nodes[1].summary, nodes[2 * half].summary) }
 }
 
 // Applies pending updates to its answer on the way back up, so that it needn't change the tree.
@@ -52,6 +53,7 @@ fn fold_range<S: Owned + Copy, U: Owned + Copy>(
     fold_step(algebra, nodes, from, to)
   }
 
+  claim operations() <= 2 * cut_nodes(item_count(nodes), from, to)
   claim terminates
 
   size = item_count(nodes)
@@ -66,7 +68,7 @@ fn fold_range<S: Owned + Copy, U: Owned + Copy>(
   } else if from >= half {
     fold_range(algebra, right, from - half, to - half)
   } else {
-    algebra.combine(
+    algebra.call_combine(
       fold_range(algebra, left, from, to),
       fold_range(algebra, right, from - half, to - half),
     )
@@ -94,6 +96,7 @@ fn update_range<S: Owned + Copy, U: Owned + Copy>(
       )
   }
 
+  claim operations() <= 7 * cut_nodes(item_count(nodes), from, to) + 2
   claim terminates
 
   size = item_count(nodes)
@@ -136,7 +139,7 @@ fn update_all<S: Owned + Copy, U: Owned + Copy>(
       )
   }
 
-  nodes[0].summary = algebra.apply(update, nodes[0].summary)
+  nodes[0].summary = algebra.call_apply(update, nodes[0].summary)
 
   // A leaf would never pass its updates on, so they could grow without limit.
   if nodes.size > 1 {
@@ -170,7 +173,7 @@ fn summarize<S: Owned + Copy, U: Owned + Copy>(algebra: Algebra<S, U>, edit node
   claim if has_sound_children(algebra, old nodes) { is_sound(algebra, nodes) }
 
   half = item_count(nodes) / 2
-  nodes[0].summary = algebra.combine(nodes[1].summary, nodes[2 * half].summary)
+  nodes[0].summary = algebra.call_combine(nodes[1].summary, nodes[2 * half].summary)
 }
 
 fn with_pending<S: Owned + Copy, U: Owned + Copy>(
@@ -178,7 +181,7 @@ fn with_pending<S: Owned + Copy, U: Owned + Copy>(
   pending: U?,
   take summary: S,
 ) -> S {
-  if pending is some(update) { algebra.apply(update, summary) } else { summary }
+  if pending is some(update) { algebra.call_apply(update, summary) } else { summary }
 }
 
 fn followed_by<S: Owned + Copy, U: Owned + Copy>(
@@ -186,5 +189,5 @@ fn followed_by<S: Owned + Copy, U: Owned + Copy>(
   pending: U?,
   later: U,
 ) -> U {
-  if pending is some(earlier) { algebra.compose(earlier, later) } else { later }
+  if pending is some(earlier) { algebra.call_compose(earlier, later) } else { later }
 }

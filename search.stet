@@ -31,16 +31,21 @@ fn first_in_range<S: Owned + Copy, U: Owned + Copy>(
     is_reached(algebra.combine(seen, items_under(algebra, above, nodes)[index]))
   }
 
+  claim if algebra.is_lawful() and is_sound(algebra, nodes) {
+    operations() <= search_limit(item_count(nodes), from, to, result is not none)
+  } except [is_reached]
+
   claim terminates
 
   proof if algebra.is_lawful() and is_sound(algebra, nodes) {
     root_under(algebra, above, nodes)
+    search_step(algebra, above, nodes, from, to)
     if nodes.size > 1 { children_under(algebra, above, nodes) }
   }
 
   size = item_count(nodes)
   if from <= 0 and size <= to {
-    extended = algebra.combine(seen, with_pending(algebra, above, nodes[0].summary))
+    extended = algebra.call_combine(seen, with_pending(algebra, above, nodes[0].summary))
     if not is_reached(extended) {
       seen = extended
       return none
@@ -51,6 +56,7 @@ fn first_in_range<S: Owned + Copy, U: Owned + Copy>(
 
   half = size / 2
   below = pending_for_children(algebra, nodes[0].pending, above)
+  prove height(half) < height(size) and height(size - half) < height(size)
   if from < half {
     // allow(deep-input): each call has half as many items
     found = first_in_range(algebra, nodes[1..2 * half], from, to, below, edit seen, is_reached)
@@ -92,16 +98,21 @@ fn last_in_range<S: Owned + Copy, U: Owned + Copy>(
     is_reached(algebra.combine(items_under(algebra, above, nodes)[index], seen))
   }
 
+  claim if algebra.is_lawful() and is_sound(algebra, nodes) {
+    operations() <= search_limit(item_count(nodes), from, to, result is not none)
+  } except [is_reached]
+
   claim terminates
 
   proof if algebra.is_lawful() and is_sound(algebra, nodes) {
     root_under(algebra, above, nodes)
+    search_step(algebra, above, nodes, from, to)
     if nodes.size > 1 { children_under(algebra, above, nodes) }
   }
 
   size = item_count(nodes)
   if from <= 0 and size <= to {
-    extended = algebra.combine(with_pending(algebra, above, nodes[0].summary), seen)
+    extended = algebra.call_combine(with_pending(algebra, above, nodes[0].summary), seen)
     if not is_reached(extended) {
       seen = extended
       return none
@@ -112,6 +123,7 @@ fn last_in_range<S: Owned + Copy, U: Owned + Copy>(
 
   half = size / 2
   below = pending_for_children(algebra, nodes[0].pending, above)
+  prove height(half) < height(size) and height(size - half) < height(size)
   if to > half {
     right = nodes[2 * half..]
 

@@ -27,6 +27,7 @@ pub fn SegmentTree.new(
   items: [Summary],
 ) -> SegmentTree<Summary, Update> {
   claim identical(result.items(), items) and identical(result.algebra, old algebra)
+  claim operations() <= items.size
 
   var nodes = List<Node<Summary, Update>>()
   if not items.is_empty() {
@@ -48,6 +49,7 @@ pub fn SegmentTree.size(self) -> Int {
 pub fn SegmentTree.get(self, index: Int) -> Summary? {
   claim (result is not none) == (0 <= index < @size())
   claim if @algebra.is_lawful() { identical(result, @items().get(index)) }
+  claim operations() <= 4 * height(@size())
 
   if 0 <= index < @size() { fold_range(@algebra, @nodes, index, index + 1) } else { none }
 }
@@ -56,6 +58,7 @@ pub fn SegmentTree.get(self, index: Int) -> Summary? {
 pub fn SegmentTree.fold(self, from: Int, to: Int) -> Summary fails InvalidRange {
   claim succeeds == (0 <= from <= to <= @size())
   claim if succeeds and @algebra.is_lawful() { identical(result, @plain_fold(from, to)) }
+  claim operations() <= 4 * height(@size())
 
   check_range(from, to, @size())
   if from == to { @algebra.identity } else { fold_range(@algebra, @nodes, from, to) }
@@ -69,6 +72,8 @@ pub fn SegmentTree.update(edit self, from: Int, to: Int, update: Update) fails I
   claim if succeeds and @algebra.is_lawful() {
     @algebra.is_plain_update(old @items(), from, to, update, @items())
   }
+
+  claim operations() <= 14 * height(@size()) + 2
 
   check_range(from, to, @size())
   if from < to { update_range(@algebra, edit @nodes, from, to, update) }
@@ -87,6 +92,10 @@ pub fn SegmentTree.find_first(self, from: Int, to: Int, is_reached: fn(Summary) 
       is_reached(@plain_fold(from, index + 1)) == (result is some(first) and first <= index)
     }
   }
+
+  claim if succeeds and @algebra.is_lawful() { operations() <= 11 * height(@size()) + 2 } except [
+    is_reached,
+  ]
 
   check_range(from, to, @size())
   if from == to { return none }
@@ -115,6 +124,10 @@ pub fn SegmentTree.find_last(self, from: Int, to: Int, is_reached: fn(Summary) -
       is_reached(@plain_fold(index, to)) == (result is some(last) and index <= last)
     }
   }
+
+  claim if succeeds and @algebra.is_lawful() { operations() <= 11 * height(@size()) + 2 } except [
+    is_reached,
+  ]
 
   check_range(from, to, @size())
   if from == to { return none }

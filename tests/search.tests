@@ -1,4 +1,4 @@
-import segment_tree { InvalidRange, SegmentTree }
+import segment_tree { Algebra, InvalidRange, SegmentTree }
 import ./words { Words }
 
 // Returns a tree with updates pending at several depths, and the words that it stands for.
@@ -50,4 +50,33 @@ test "a search of an invalid range is refused" {
   refusal = InvalidRange { from, to, size: 3 }
   expect tree.find_first(from, to, _ => true) fails problem and problem == refusal
   expect tree.find_last(from, to, _ => true) fails other and other == refusal
+}
+
+fn plus(left: Int, right: Int) -> Int { left + right }
+fn times(left: Int, right: Int) -> Int { left * right }
+
+// The claims count the calls of the algebra's functions, but not those of the test.
+test "a search calls its test logarithmically many times" {
+  size = 50_001
+  height = 16
+  sums = Algebra<Int, Int> { identity: 0, combine: plus, compose: times, apply: times }
+  tree = SegmentTree.new(sums, List.filled(size, 1))
+  for (from, to) in [(0, size), (1, size - 1), (12_345, 43_211)] {
+    for wanted in [1, 2, 777, 25_000, to - from, to - from + 1] {
+      var forward = 0, backward = 0
+      first = tree.find_first(from, to, sum => {
+        forward += 1
+        sum >= wanted
+      })
+
+      last = tree.find_last(from, to, sum => {
+        backward += 1
+        sum >= wanted
+      })
+
+      expect first == if wanted <= to - from { some(from + wanted - 1) } else { none }
+      expect last == if wanted <= to - from { some(to - wanted) } else { none }
+      expect max(forward, backward) <= 4 * height + 1
+    }
+  }
 }
