@@ -1,5 +1,5 @@
 // A booking system. Each day has a load, and a booking adds to the load of a span of days.
-import segment_tree { Algebra, SegmentTree }
+import acme/segment_tree { Algebra, SegmentTree }
 
 const capacity = 10
 

@@ -1,5 +1,5 @@
 // A table view. Runs of rows are resized, and the view finds the row at a scroll offset.
-import segment_tree { Algebra, SegmentTree }
+import acme/segment_tree { Algebra, SegmentTree }
 
 // A summary has to count its rows, or an update couldn't work out their new height.
 data Rows { count: Int, height: Int }

@@ -1,6 +1,6 @@
 // Runs a tree of a million items beside a plain array, and then times it.
 import random
-import segment_tree { Algebra, SegmentTree }
+import acme/segment_tree { Algebra, SegmentTree }
 
 const size = 1_000_003
 const timed_calls = 200_000

@@ -1,0 +1,34 @@
+#!/bin/sh
+# Adds the package to a copy of demo/, as a user would, and then builds and runs each program.
+set -e
+
+package=$PWD
+project=$(mktemp -d)
+trap 'rm -rf "$project"' EXIT
+cp demo/*.stet "$project"
+cd "$project"
+stet add "$package" acme/segment_tree
+for name in bookings table_view large; do stet build "$name.stet" -o "$name"; done
+
+./bookings > bookings.out
+diff - bookings.out <<'END'
+booked 4 on days 3..10
+booked 5 on days 8..15
+no room for 3 on days 5..12: day 8 would be over capacity
+booked 5 on days 10..20
+the busiest day has 10 guests
+END
+
+./table_view > table_view.out
+diff - table_view.out <<'END'
+layout: no counterexample in these samples
+mistake: apply(compose(set_to(40), grow_by(5)), Rows { count: 1, height: 20 }) is Rows { count: 1, height: 25 }, but apply(grow_by(5), apply(set_to(40), Rows { count: 1, height: 20 })) is Rows { count: 1, height: 45 }
+offset 0 is in row 0, which starts at 0
+offset 2000 is in row 100, which starts at 2000
+offset 5000 is in row 172, which starts at 4990
+offset 22749 is in row 999, which starts at 22730
+offset 22750 is past the end
+END
+
+# This fails if the tree ever disagrees with a plain array.
+./large
