@@ -12,7 +12,9 @@ pub type SegmentTree<Summary: Owned + Copy, Update: Owned + Copy> {
   pub readonly algebra: Algebra<Summary, Update>,
   nodes: List<Node<Summary, Update>>,
 } where nodes.size == 0 or nodes.size % 2 == 1
-  claim if @algebra.is_lawful() and @nodes.size > 0 { is_sound(@algebra, @nodes) }
+  claim every pub method {
+    if (old self).is_valid() { @is_valid() }
+  }
 
 // A range is valid if 0 <= from <= to <= size.
 pub data InvalidRange { from: Int, to: Int, size: Int }
@@ -27,6 +29,7 @@ pub fn SegmentTree.new(
   items: [Summary],
 ) -> SegmentTree<Summary, Update> {
   claim identical(result.items(), items) and identical(result.algebra, old algebra)
+  claim if result.algebra.is_lawful() { result.is_valid() }
   claim operations() <= items.size
 
   var nodes = List<Node<Summary, Update>>()
@@ -48,7 +51,7 @@ pub fn SegmentTree.size(self) -> Int {
 // Returns the item at a position, or none if there is no such position.
 pub fn SegmentTree.get(self, index: Int) -> Summary? {
   claim (result is not none) == (0 <= index < @size())
-  claim if @algebra.is_lawful() { identical(result, @items().get(index)) }
+  claim if @is_valid() { identical(result, @items().get(index)) }
   claim operations() <= 4 * height(@size())
 
   if 0 <= index < @size() { fold_range(@algebra, @nodes, index, index + 1) } else { none }
@@ -57,7 +60,7 @@ pub fn SegmentTree.get(self, index: Int) -> Summary? {
 // Combines the items of a range from left to right. An empty range gives the identity.
 pub fn SegmentTree.fold(self, from: Int, to: Int) -> Summary fails InvalidRange {
   claim succeeds == (0 <= from <= to <= @size())
-  claim if succeeds and @algebra.is_lawful() { identical(result, @plain_fold(from, to)) }
+  claim if succeeds and @is_valid() { identical(result, @plain_fold(from, to)) }
   claim operations() <= 4 * height(@size())
 
   check_range(from, to, @size())
@@ -69,7 +72,7 @@ pub fn SegmentTree.update(edit self, from: Int, to: Int, update: Update) fails I
   claim succeeds == (0 <= from <= to <= old @size())
   claim if fails { identical(self, old self) }
   claim @size() == old @size() and identical(@algebra, old @algebra)
-  claim if succeeds and @algebra.is_lawful() {
+  claim if succeeds and (old self).is_valid() {
     @algebra.is_plain_update(old @items(), from, to, update, @items())
   }
 
@@ -86,22 +89,20 @@ pub fn SegmentTree.find_first(self, from: Int, to: Int, is_reached: fn(Summary) 
   claim succeeds == (0 <= from <= to <= @size())
   claim if succeeds and result is some(index) { from <= index < to }
   claim if succeeds
-      and @algebra.is_lawful()
+      and @is_valid()
       and stays_true(from, to, index => is_reached(@plain_fold(from, index + 1))) {
     every index in from..to {
       is_reached(@plain_fold(from, index + 1)) == (result is some(first) and first <= index)
     }
   }
 
-  claim if succeeds and @algebra.is_lawful() { operations() <= 11 * height(@size()) + 2 } except [
-    is_reached,
-  ]
+  claim if succeeds and @is_valid() { operations() <= 11 * height(@size()) + 2 } except [is_reached]
 
   check_range(from, to, @size())
   if from == to { return none }
   var seen = @algebra.identity
   found = first_in_range(@algebra, @nodes, from, to, none, edit seen, is_reached)
-  proof if @algebra.is_lawful() {
+  proof if @is_valid() {
     stop = found else to
     prove identical(seen, @plain_fold(from, stop))
     if stop < to { one_more(self, from, stop + 1) }
@@ -118,22 +119,20 @@ pub fn SegmentTree.find_last(self, from: Int, to: Int, is_reached: fn(Summary) -
   claim succeeds == (0 <= from <= to <= @size())
   claim if succeeds and result is some(index) { from <= index < to }
   claim if succeeds
-      and @algebra.is_lawful()
+      and @is_valid()
       and stays_true(from, to, index => not is_reached(@plain_fold(index, to))) {
     every index in from..to {
       is_reached(@plain_fold(index, to)) == (result is some(last) and index <= last)
     }
   }
 
-  claim if succeeds and @algebra.is_lawful() { operations() <= 11 * height(@size()) + 2 } except [
-    is_reached,
-  ]
+  claim if succeeds and @is_valid() { operations() <= 11 * height(@size()) + 2 } except [is_reached]
 
   check_range(from, to, @size())
   if from == to { return none }
   var seen = @algebra.identity
   found = last_in_range(@algebra, @nodes, from, to, none, edit seen, is_reached)
-  proof if @algebra.is_lawful() {
+  proof if @is_valid() {
     stop = 1 + (found else from - 1)
     prove identical(seen, @plain_fold(stop, to))
     if from < stop { one_more(self, stop - 1, to) }
@@ -145,6 +144,13 @@ pub fn SegmentTree.find_last(self, from: Int, to: Int, is_reached: fn(Summary) -
 
 fn check_range(from: Int, to: Int, size: Int) fails InvalidRange {
   if not (0 <= from <= to <= size) { fail InvalidRange { from, to, size } }
+}
+
+// True of every tree whose algebra is lawful: `new` makes it so, and each method keeps it so. It
+// isn't a claim on all trees, since a program would then have to prove it for its own functions in
+// order to claim anything at all about code that uses one.
+pub spec fn SegmentTree.is_valid(self) -> Bool {
+  @algebra.is_lawful() and (@nodes.size == 0 or is_sound(@algebra, @nodes))
 }
 
 // The plain array that the tree stands for. Only claims can use this.
