@@ -78,15 +78,9 @@ fn Algebra.check_associativity<Summary: Owned + Copy + Equal, Update: Owned + Co
   claim (result is none) == @is_associative_on(summaries, summaries, summaries)
   claim if result is some(found) { @is_broken_by(found) }
 
-  for i, a in summaries {
-    invariant @is_associative_on(summaries[..i], summaries, summaries)
-
-    for j, b in summaries {
-      invariant @is_associative_on([a], summaries[..j], summaries)
-
-      for k, c in summaries {
-        invariant @is_associative_on([a], [b], summaries[..k])
-
+  for a in summaries {
+    for b in summaries {
+      for c in summaries {
         left = @combine(@combine(a, b), c)
         right = @combine(a, @combine(b, c))
         if left != right {
@@ -107,15 +101,9 @@ fn Algebra.check_distribution<Summary: Owned + Copy + Equal, Update: Owned + Cop
   claim (result is none) == @distributes_on(updates, summaries, summaries)
   claim if result is some(found) { @is_broken_by(found) }
 
-  for i, u in updates {
-    invariant @distributes_on(updates[..i], summaries, summaries)
-
-    for j, a in summaries {
-      invariant @distributes_on([u], summaries[..j], summaries)
-
-      for k, b in summaries {
-        invariant @distributes_on([u], [a], summaries[..k])
-
+  for u in updates {
+    for a in summaries {
+      for b in summaries {
         left = @apply(u, @combine(a, b))
         right = @combine(@apply(u, a), @apply(u, b))
         if left != right {
@@ -136,15 +124,9 @@ fn Algebra.check_composition<Summary: Owned + Copy + Equal, Update: Owned + Copy
   claim (result is none) == @composes_on(updates, updates, summaries)
   claim if result is some(found) { @is_broken_by(found) }
 
-  for i, u in updates {
-    invariant @composes_on(updates[..i], updates, summaries)
-
-    for j, v in updates {
-      invariant @composes_on([u], updates[..j], summaries)
-
-      for k, a in summaries {
-        invariant @composes_on([u], [v], summaries[..k])
-
+  for u in updates {
+    for v in updates {
+      for a in summaries {
         left = @apply(@compose(u, v), a)
         right = @apply(v, @apply(u, a))
         if left != right {

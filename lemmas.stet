@@ -192,8 +192,6 @@ proof fn root_update<S: Owned + Copy, U: Owned + Copy>(
 
   if nodes.size > 1 {
     half = (nodes.size + 1) / 4
-    prove identical(updated[1..2 * half], nodes[1..2 * half])
-    prove identical(updated[2 * half..], nodes[2 * half..])
     pending_composes(
       algebra,
       nodes[0].pending,
@@ -288,7 +286,6 @@ proof fn children_under<S: Owned + Copy, U: Owned + Copy>(
 
   children = items_of(algebra, nodes[1..2 * half]) + items_of(algebra, nodes[2 * half..])
   if above is some(later) { pending_composes(algebra, nodes[0].pending, later, children) }
-  prove identical(items_under(algebra, above, nodes), all_with_pending(algebra, below, children))
 }
 
 // The fold of a range of a subtree, as a search sees it.
@@ -331,10 +328,6 @@ proof fn search_step<S: Owned + Copy, U: Owned + Copy>(
     left = items_under(algebra, below, nodes[1..2 * half])
     right = items_under(algebra, below, nodes[2 * half..])
     children_under(algebra, above, nodes)
-    prove identical(
-      within(left + right, from, to),
-      within(left, from, to) + within(right, from - half, to - half),
-    )
     fold_splits(algebra, within(left, from, to), within(right, from - half, to - half))
   }
 }
@@ -354,16 +347,7 @@ proof fn one_more<S: Owned + Copy, U: Owned + Copy>(tree: SegmentTree<S, U>, fro
     tree.algebra.combine(items[from], tree.plain_fold(from + 1, to)),
   )
 
-  prove identical(items[from..to], items[from..from + 1] + items[from + 1..to])
   fold_splits(tree.algebra, items[from..from + 1], items[from + 1..to])
-}
-
-// A condition that stays true is settled by the one place where it turns.
-proof fn turns_true_at(from: Int, to: Int, turn: Int, holds: fn(Int) -> Bool) {
-  require from <= turn <= to, turn == from or not holds(turn - 1), turn == to or holds(turn)
-  claim if stays_true(from, to, holds) {
-    every index in from..to { holds(index) == (turn <= index) }
-  }
 }
 
 proof fn height_grows(small: Int, large: Int) {

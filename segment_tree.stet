@@ -106,7 +106,6 @@ pub fn SegmentTree.find_first(self, from: Int, to: Int, is_reached: fn(Summary) 
     stop = found else to
     prove identical(seen, @plain_fold(from, stop))
     if stop < to { one_more(self, from, stop + 1) }
-    turns_true_at(from, to, stop, index => is_reached(@plain_fold(from, index + 1)))
   }
 
   found
@@ -134,9 +133,7 @@ pub fn SegmentTree.find_last(self, from: Int, to: Int, is_reached: fn(Summary) -
   found = last_in_range(@algebra, @nodes, from, to, none, edit seen, is_reached)
   proof if @is_valid() {
     stop = 1 + (found else from - 1)
-    prove identical(seen, @plain_fold(stop, to))
     if from < stop { one_more(self, stop - 1, to) }
-    turns_true_at(from, to, stop, index => not is_reached(@plain_fold(index, to)))
   }
 
   found
