@@ -11,3 +11,8 @@
 4. An invalid range is refused and changes nothing, and a valid one is never refused.
 5. An update, a fold or a search calls my functions only logarithmically many times.
 6. If my samples break a law, the checker tells me, and what it shows me really does break that law.
+
+## Other rules that a user would notice
+- A search never tries its test on an empty fold. So a test that's always true finds the nearest item of the range, and a search of an empty range finds nothing.
+- A sequence may have no items. Its only valid range is 0..0.
+- `check_laws` tries identity, associativity, distribution and composition in that order, and returns the first counterexample. It doesn't add the identity to the samples.

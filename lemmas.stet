@@ -56,6 +56,7 @@ spec fn within<S: Owned + Copy>(items: [S], from: Int, to: Int) -> [S] {
   items[min(max(from, 0), items.size)..min(max(to, 0), items.size)]
 }
 
+// The fold of two adjacent runs is their folds, combined.
 proof fn fold_splits<S: Owned + Copy, U: Owned + Copy>(
   algebra: Algebra<S, U>,
   left: [S],
@@ -70,6 +71,7 @@ proof fn fold_splits<S: Owned + Copy, U: Owned + Copy>(
   if right.size > 0 { fold_splits(algebra, left, right[..right.size - 1]) }
 }
 
+// Updating each item of a run updates its fold. The laws don't say that of an empty run.
 proof fn fold_distributes<S: Owned + Copy, U: Owned + Copy>(
   algebra: Algebra<S, U>,
   update: U,
@@ -84,6 +86,7 @@ proof fn fold_distributes<S: Owned + Copy, U: Owned + Copy>(
   if items.size > 1 { fold_distributes(algebra, update, items[..items.size - 1]) }
 }
 
+// A root's summary is the fold of all of its subtree's items.
 proof fn root_is_fold<S: Owned + Copy, U: Owned + Copy>(
   algebra: Algebra<S, U>,
   nodes: [Node<S, U>],
@@ -159,6 +162,7 @@ proof fn fold_step<S: Owned + Copy, U: Owned + Copy>(
   }
 }
 
+// Composing a later update onto a pending one is like applying it afterward.
 proof fn pending_composes<S: Owned + Copy, U: Owned + Copy>(
   algebra: Algebra<S, U>,
   pending: U?,
@@ -250,6 +254,7 @@ spec fn items_under<S: Owned + Copy, U: Owned + Copy>(
   all_with_pending(algebra, above, items_of(algebra, nodes))
 }
 
+// What a search reads at a root is the fold of the subtree's items.
 proof fn root_under<S: Owned + Copy, U: Owned + Copy>(
   algebra: Algebra<S, U>,
   above: U?,
@@ -268,6 +273,7 @@ proof fn root_under<S: Owned + Copy, U: Owned + Copy>(
   if above is some(update) { fold_distributes(algebra, update, items_of(algebra, nodes)) }
 }
 
+// A search sees the same items in a subtree as in its two children.
 proof fn children_under<S: Owned + Copy, U: Owned + Copy>(
   algebra: Algebra<S, U>,
   above: U?,
