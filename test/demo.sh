@@ -8,7 +8,9 @@ trap 'rm -rf "$project"' EXIT
 cp demo/*.stet "$project"
 cd "$project"
 stet add "$package" acme/segment_tree
-for name in bookings table_view large; do stet build "$name.stet" -o "$name"; done
+for name in bookings table_view large calendar_load table_load; do
+  stet build "$name.stet" -o "$name"
+done
 
 ./bookings > bookings.out
 diff - bookings.out <<'END'
@@ -32,3 +34,11 @@ END
 
 # This fails if the tree ever disagrees with a plain array.
 ./large
+
+# These add up every answer under a heavy load, so tuning mustn't change them.
+./calendar_load > loads.out
+./table_load >> loads.out
+diff - loads.out <<'END'
+refused 1439779, full days 2621938958, peaks 36134857615
+rows 500378861873, tops 18729637490835, heights 40778845
+END
