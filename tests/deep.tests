@@ -1,0 +1,128 @@
+// Compares trees of thousands of items with a plain array. The words in model.tests would be too
+// slow for that, so a summary here is a hash, in which the order of items and updates still shows.
+import random
+import segment_tree { Algebra, SegmentTree }
+
+const prime = 1_000_003
+const base = 257
+
+// `ones` is the hash that the run would have if each item were 1.
+data Run { count: Int, hash: Int, ones: Int, scale: Int }
+
+// Multiplies each item, and then adds to it.
+data Change { times: Int, plus: Int }
+
+const no_items = Run { count: 0, hash: 0, ones: 0, scale: 1 }
+
+fn single(value: Int) -> Run { Run { count: 1, hash: value, ones: 1, scale: base } }
+
+fn joined(left: Run, right: Run) -> Run {
+  Run {
+    count: left.count + right.count,
+    hash: (left.hash * right.scale + right.hash) % prime,
+    ones: (left.ones * right.scale + right.ones) % prime,
+    scale: left.scale * right.scale % prime,
+  }
+}
+
+fn both(earlier: Change, later: Change) -> Change {
+  Change {
+    times: earlier.times * later.times % prime,
+    plus: (earlier.plus * later.times + later.plus) % prime,
+  }
+}
+
+fn changed(change: Change, run: Run) -> Run {
+  if run.count == 0 { panic("an update was applied to the identity") }
+  Run { ..run, hash: (run.hash * change.times + run.ones * change.plus) % prime }
+}
+
+// A tree, and the plain array that it has to agree with.
+type Pair { tree: SegmentTree<Run, Change>, plain: List<Run> }
+
+fn Pair.new(size: Int) -> Pair {
+  plain = List.filled_by(size, single)
+  hashes = Algebra { identity: no_items, combine: joined, compose: both, apply: changed }
+  Pair { tree: SegmentTree.new(hashes, plain), plain }
+}
+
+fn Pair.update(edit self, from: Int, to: Int, edit rng: random.Rng) {
+  change = Change { times: 2 + rng.below(1000), plus: rng.below(1000) }
+  @tree.update(from, to, change)
+  for edit item in @plain[from..to] { item = changed(change, item) }
+}
+
+// Each fold that a search tests has to be one that a plain scan would test.
+fn Pair.compare(self, from: Int, to: Int, wanted: Int) {
+  var forward: List<Run> = [no_items], backward: List<Run> = [no_items]
+  for count in 0..to - from {
+    forward.push(joined(forward[count], @plain[from + count]))
+    backward.push(joined(@plain[to - 1 - count], backward[count]))
+  }
+
+  first = @tree.find_first(from, to, run => {
+    expect run.count > 0 and run == forward[run.count]
+    run.count >= wanted
+  })
+
+  last = @tree.find_last(from, to, run => {
+    expect run.count > 0 and run == backward[run.count]
+    run.count >= wanted
+  })
+
+  expect first == if wanted <= to - from { some(from + wanted - 1) } else { none }
+  expect last == if wanted <= to - from { some(to - wanted) } else { none }
+  expect @tree.fold(from, to) == forward[to - from]
+  expect @tree.get(from) == @plain.get(from)
+}
+
+// Favors the two ends, and positions at or beside a multiple of a power of two.
+fn any_position(size: Int, edit rng: random.Rng) -> Int {
+  position = rng.below(size + 1)
+  match rng.below(6) {
+    0 => 0
+    1 => size
+    2 | 3 => (position.round_down(1 << rng.below(14)) + rng.below(3) - 1).clamp(0, size)
+    else => position
+  }
+}
+
+fn short_range(size: Int, longest: Int, edit rng: random.Rng) -> (Int, Int) {
+  length = rng.below(min(longest, size) + 1)
+  from = (any_position(size, edit rng) - rng.below(length + 1)).clamp(0, size - length)
+  (from, from + length)
+}
+
+fn any_range(size: Int, edit rng: random.Rng) -> (Int, Int) {
+  if rng.below(3) == 0 { return short_range(size, 40, edit rng) }
+  a = any_position(size, edit rng)
+  b = any_position(size, edit rng)
+  (min(a, b), max(a, b))
+}
+
+// The first half of the updates are short, since a tree may treat those in a way of their own.
+fn compare_steps(size: Int, seed: Int, steps: Int) {
+  var rng = random.new(seed), pair = Pair.new(size)
+  for step in 0..steps {
+    (start, end) = if step < steps / 2 {
+      short_range(size, 32, edit rng)
+    } else {
+      any_range(size, edit rng)
+    }
+
+    pair.update(start, end, edit rng)
+    (from, to) = any_range(size, edit rng)
+    pair.compare(from, to, 1 + any_position(to - from, edit rng))
+  }
+
+  pair.compare(0, size, 1 + rng.below(size + 1))
+}
+
+test "a tree of any size agrees with a plain array" (size: u16, seed: u16) {
+  compare_steps(Int(size) % 1200, Int(seed), 24)
+}
+
+test "so does one whose size is at or beside a power of two" {
+  size = (1 << each(0..=13)) + each(-1, 0, 1)
+  compare_steps(size, size, 40)
+}
