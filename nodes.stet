@@ -1,182 +1,101 @@
-// The tree itself. A subtree of n items is a slice of 2n - 1 nodes: its root, then the subtree of
-// its first n / 2 items, then the subtree of the rest. There's no padding, so the caller's
-// functions only ever get summaries of real items to update.
+// The tree's layout. The items are in a plain list, which is cut into blocks. Each block is a node,
+// each group of nodes is a node of the next level, and the last level has just one group. A tree
+// of one block has no levels.
 //
-// A range here counts from the subtree's first item. It overlaps the subtree, and may stick out at
-// either end.
+// A node is named by its depth and its index. At depth 0 it's a block, and at depth d it's a group
+// of `levels[d - 1]`. Its summary and its pending update are kept in its parent, beside those of
+// its siblings.
 
 part of segment_tree
 
-type Node<Summary: Owned + Copy, Update: Owned + Copy> {
-  // This includes the node's own pending update, but not those of the nodes above it.
-  summary: Summary,
-  // An update that the node's children haven't had yet. It's later than any that they hold.
-  pending: Update? = none,
+// Wide nodes call the algebra more often than a binary tree would, but they do it in loops that
+// the processor can predict, and on fewer cache lines. These two widths were the fastest.
+const block_bits = 4
+const block_size = 1 << block_bits
+const group_bits = 3
+const group_size = 1 << group_bits
+
+type Group<Summary: Owned + Copy, Update: Owned + Copy> {
+  // For each child, an update that the nodes or items below it haven't had yet. It's later than
+  // any that they hold.
+  pendings: [Update?; group_size],
+  // Each includes that child's own pending update, but not those of the nodes above it.
+  summaries: [Summary; group_size],
+  // Only a level's last group can be short of children. Its spare summaries are the identity, and
+  // are never updated.
+  size: u8,
 }
 
-fn item_count<S: Owned + Copy, U: Owned + Copy>(nodes: [Node<S, U>]) -> Int { (nodes.size + 1) / 2 }
+type Level<Summary: Owned + Copy, Update: Owned + Copy> = List<Group<Summary, Update>>
 
+fn block_of(item: Int) -> Int { item >> block_bits }
+fn parent(node: Int) -> Int { node >> group_bits }
+fn ancestor(block: Int, depth: Int) -> Int { block >> (depth * group_bits) }
+
+// A node's position in its parent.
+fn slot(node: Int) -> Int { node & (group_size - 1) }
+
+// Returns the levels, and the fold of all of the items.
 fn build<S: Owned + Copy, U: Owned + Copy>(
   algebra: Algebra<S, U>,
-  edit nodes: [Node<S, U>],
   items: [S],
-) {
-  require nodes.size == 2 * items.size - 1
-  claim identical(items_of(algebra, nodes), items) and is_sound(algebra, nodes)
-  claim operations() <= items.size - 1
-  claim terminates
+) -> (List<Level<S, U>>, S) {
+  var levels = List<Level<S, U>>()
+  if items.is_empty() { return (levels, algebra.identity) }
 
-  if items.size == 1 {
-    nodes[0] = Node { summary: items[0] }
-    return
+  var totals = List.filled_by(items.size.ceil_div(block_size), b => fold_block(algebra, items, b))
+  while totals.size > 1 {
+    count = totals.size.ceil_div(group_size)
+    var level = List.filled(count, empty_group(algebra))
+    totals = List.filled_by(count, index => {
+      children = totals[index * group_size..].first_items(group_size)
+      fill_group(algebra, edit level[index], children)
+    })
+
+    levels.push(level)
   }
 
-  half = items.size / 2
-
-  // allow(deep-input): each call has half as many items
-  build(algebra, edit nodes[1..2 * half], items[..half])
-  build(algebra, edit nodes[2 * half..], items[half..])
-  nodes[0] = Node { summary: algebra.call_combine(nodes[1].summary, nodes[2 * half].summary) }
+  (levels, totals[0])
 }
 
-// Applies pending updates to its answer on the way back up, so that it needn't change the tree.
-fn fold_range<S: Owned + Copy, U: Owned + Copy>(
+fn empty_group<S: Owned + Copy, U: Owned + Copy>(algebra: Algebra<S, U>) -> Group<S, U> {
+  Group { pendings: [none; group_size], summaries: [algebra.identity; group_size], size: 0 }
+}
+
+// Gives an empty group its children, and returns their fold.
+fn fill_group<S: Owned + Copy, U: Owned + Copy>(
   algebra: Algebra<S, U>,
-  nodes: [Node<S, U>],
-  from: Int,
-  to: Int,
+  edit group: Group<S, U>,
+  children: [S],
 ) -> S {
-  proved require nodes.size % 2 == 1, from < to, from < item_count(nodes), 0 < to
-  claim if algebra.is_lawful() and is_sound(algebra, nodes) {
-    identical(result, algebra.plain_fold(within(items_of(algebra, nodes), from, to)))
-  } by {
-    fold_step(algebra, nodes, from, to)
-  }
-
-  claim operations() <= 2 * cut_nodes(item_count(nodes), from, to)
-  claim terminates
-
-  size = item_count(nodes)
-  if from <= 0 and size <= to { return nodes[0].summary }
-
-  half = size / 2
-  left = nodes[1..2 * half]
-  right = nodes[2 * half..]
-  folded = if to <= half {
-    // allow(deep-input): each call has half as many items
-    fold_range(algebra, left, from, to)
-  } else if from >= half {
-    fold_range(algebra, right, from - half, to - half)
-  } else {
-    algebra.call_combine(
-      fold_range(algebra, left, from, to),
-      fold_range(algebra, right, from - half, to - half),
-    )
-  }
-
-  with_pending(algebra, nodes[0].pending, folded)
+  group.size = u8(children.size)
+  for k, child in children { group.summaries[k] = child }
+  fold_run(algebra, children)
 }
 
-fn update_range<S: Owned + Copy, U: Owned + Copy>(
+// The run can't be empty.
+inline fn fold_run<S: Owned + Copy, U: Owned + Copy>(algebra: Algebra<S, U>, run: [S]) -> S {
+  var folded = run[0]
+  for summary in run[1..] { folded = algebra.call_combine(folded, summary) }
+  folded
+}
+
+inline fn fold_block<S: Owned + Copy, U: Owned + Copy>(
   algebra: Algebra<S, U>,
-  edit nodes: [Node<S, U>],
-  from: Int,
-  to: Int,
-  update: U,
-) {
-  proved require nodes.size % 2 == 1, from < to, from < item_count(nodes), 0 < to
-  claim if algebra.is_lawful() and is_sound(algebra, old nodes) {
-    is_sound(algebra, nodes)
-      and algebra.is_plain_update(
-        items_of(algebra, old nodes),
-        from,
-        to,
-        update,
-        items_of(algebra, nodes),
-      )
-  }
+  items: [S],
+  block: Int,
+) -> S {
+  start = block * block_size
+  if start + block_size > items.size { return fold_run(algebra, items[start..]) }
 
-  claim operations() <= 7 * cut_nodes(item_count(nodes), from, to) + 2
-  claim terminates
-
-  size = item_count(nodes)
-  if from <= 0 and size <= to {
-    update_all(algebra, edit nodes, update)
-    return
-  }
-
-  half = size / 2
-  push_down(algebra, edit nodes)
-  spec pushed = nodes
-  if from < half {
-    // allow(deep-input): each call has half as many items
-    update_range(algebra, edit nodes[1..2 * half], from, to, update)
-  }
-
-  if to > half {
-    update_range(algebra, edit nodes[2 * half..], from - half, to - half, update)
-  }
-
-  proof if algebra.is_lawful() and is_sound(algebra, old nodes) {
-    halves_update(algebra, pushed, nodes, from, to, update)
-  }
-
-  summarize(algebra, edit nodes)
+  // With a constant bound, the loop is unrolled.
+  run = items[start..start + block_size]
+  var folded = run[0]
+  for k in 1..block_size { folded = algebra.call_combine(folded, run[k]) }
+  folded
 }
 
-// Updates every item of a subtree by changing only its root.
-fn update_all<S: Owned + Copy, U: Owned + Copy>(
-  algebra: Algebra<S, U>,
-  edit nodes: [Node<S, U>],
-  update: U,
-) {
-  proved require nodes.size % 2 == 1
-  claim if algebra.is_lawful() and is_sound(algebra, old nodes) {
-    is_sound(algebra, nodes)
-      and identical(
-        items_of(algebra, nodes),
-        all_with_pending(algebra, some(update), items_of(algebra, old nodes)),
-      )
-  }
-
-  nodes[0].summary = algebra.call_apply(update, nodes[0].summary)
-
-  // A leaf would never pass its updates on, so they could grow without limit.
-  if nodes.size > 1 {
-    nodes[0].pending = followed_by(algebra, nodes[0].pending, update)
-  }
-
-  proof if algebra.is_lawful() and is_sound(algebra, old nodes) {
-    root_update(algebra, old nodes, nodes, update)
-  }
-}
-
-// Hands the root's pending update to its children. Updates needn't commute, so this has to come
-// before any later change below the root.
-fn push_down<S: Owned + Copy, U: Owned + Copy>(algebra: Algebra<S, U>, edit nodes: [Node<S, U>]) {
-  proved require nodes.size % 2 == 1, nodes.size > 1
-  claim nodes[0].pending is none
-  claim if algebra.is_lawful() and is_sound(algebra, old nodes) {
-    is_sound(algebra, nodes) and identical(items_of(algebra, nodes), items_of(algebra, old nodes))
-  }
-
-  pending = nodes[0].pending.take() else return
-  half = item_count(nodes) / 2
-  update_all(algebra, edit nodes[1..2 * half], pending)
-  update_all(algebra, edit nodes[2 * half..], pending)
-}
-
-// Works out the root's summary from its children's.
-fn summarize<S: Owned + Copy, U: Owned + Copy>(algebra: Algebra<S, U>, edit nodes: [Node<S, U>]) {
-  proved require nodes.size % 2 == 1, nodes.size > 1, nodes[0].pending is none
-  claim identical(items_of(algebra, nodes), items_of(algebra, old nodes))
-  claim if has_sound_children(algebra, old nodes) { is_sound(algebra, nodes) }
-
-  half = item_count(nodes) / 2
-  nodes[0].summary = algebra.call_combine(nodes[1].summary, nodes[2 * half].summary)
-}
-
-fn with_pending<S: Owned + Copy, U: Owned + Copy>(
+inline fn with_pending<S: Owned + Copy, U: Owned + Copy>(
   algebra: Algebra<S, U>,
   pending: U?,
   take summary: S,
@@ -184,7 +103,7 @@ fn with_pending<S: Owned + Copy, U: Owned + Copy>(
   if pending is some(update) { algebra.call_apply(update, summary) } else { summary }
 }
 
-fn followed_by<S: Owned + Copy, U: Owned + Copy>(
+inline fn followed_by<S: Owned + Copy, U: Owned + Copy>(
   algebra: Algebra<S, U>,
   pending: U?,
   later: U,

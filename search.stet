@@ -1,143 +1,195 @@
-// Threshold searches. Each walks a range from one end, and skips any subtree whose items leave the
+// Threshold searches. Each walks a range from one end, and skips any node whose items leave the
 // test false. `seen` is the fold of the items that it has skipped.
 //
-// A search doesn't change the tree. It carries the updates that are pending above a subtree down
-// with it, composed as `above`.
+// A search doesn't change the tree. It carries the updates that are pending at a node and above it
+// down with it, composed as `above`.
 
 part of segment_tree
 
-fn first_in_range<S: Owned + Copy, U: Owned + Copy>(
-  algebra: Algebra<S, U>,
-  nodes: [Node<S, U>],
+// Searches the part of a node that's in a range. They have to overlap.
+fn SegmentTree.first_in_range(
+  self,
+  depth: Int,
+  index: Int,
   from: Int,
   to: Int,
-  above: U?,
-  edit seen: S,
-  is_reached: fn(S) -> Bool,
+  above: Update?,
+  edit seen: Summary,
+  is_reached: fn(Summary) -> Bool,
 ) -> Int? {
-  proved require nodes.size % 2 == 1, from < to, from < item_count(nodes), 0 < to
-  claim if result is some(index) { max(from, 0) <= index < min(to, item_count(nodes)) }
-  claim if result == max(from, 0) { identical(seen, old seen) } else { not is_reached(seen) }
-  claim if algebra.is_lawful() and is_sound(algebra, nodes) {
-    identical(
-      seen,
-      algebra.combine(old seen, fold_under(algebra, above, nodes, from, result else to)),
-    )
-  } by {
-    search_step(algebra, above, nodes, from, result else to)
+  if depth == 0 {
+    start = index * block_size
+    end = min(to, start + block_size)
+    return @scan_forward(max(from, start), end, above, edit seen, is_reached)
   }
 
-  claim if algebra.is_lawful() and is_sound(algebra, nodes) and result is some(index) {
-    is_reached(algebra.combine(seen, items_under(algebra, above, nodes)[index]))
-  }
+  group = @levels[depth - 1][index]
+  (first, last) = children_in_range(depth, index, from, to)
+  for child in first..=last {
+    pending = group.pendings[slot(child)]
+    if @is_covered(depth - 1, child, from, to) {
+      summary = with_pending(@algebra, above, group.summaries[slot(child)])
+      extended = @algebra.call_combine(seen, summary)
+      if is_reached(extended) {
+        return @first_inside(depth - 1, child, under(@algebra, pending, above), seen, is_reached)
+      }
 
-  claim if algebra.is_lawful() and is_sound(algebra, nodes) {
-    operations() <= search_limit(item_count(nodes), from, to, result is not none)
-  } except [is_reached]
-
-  claim terminates
-
-  proof if algebra.is_lawful() and is_sound(algebra, nodes) {
-    root_under(algebra, above, nodes)
-    search_step(algebra, above, nodes, from, to)
-    if nodes.size > 1 { children_under(algebra, above, nodes) }
-  }
-
-  size = item_count(nodes)
-  if from <= 0 and size <= to {
-    extended = algebra.call_combine(seen, with_pending(algebra, above, nodes[0].summary))
-    if not is_reached(extended) {
       seen = extended
-      return none
+    } else {
+      below = under(@algebra, pending, above)
+
+      // allow(deep-input): each call is one level lower
+      found = @first_in_range(depth - 1, child, from, to, below, edit seen, is_reached)
+      if found is not none { return found }
     }
-
-    if size == 1 { return 0 }
   }
 
-  half = size / 2
-  below = pending_for_children(algebra, nodes[0].pending, above)
-  prove height(half) < height(size) and height(size - half) < height(size)
-  if from < half {
-    // allow(deep-input): each call has half as many items
-    found = first_in_range(algebra, nodes[1..2 * half], from, to, below, edit seen, is_reached)
-    if found is not none { return found }
-  }
-
-  if to <= half { return none }
-  right = nodes[2 * half..]
-  half + try first_in_range(algebra, right, from - half, to - half, below, edit seen, is_reached)
+  none
 }
 
-fn last_in_range<S: Owned + Copy, U: Owned + Copy>(
-  algebra: Algebra<S, U>,
-  nodes: [Node<S, U>],
+fn SegmentTree.last_in_range(
+  self,
+  depth: Int,
+  index: Int,
   from: Int,
   to: Int,
-  above: U?,
-  edit seen: S,
-  is_reached: fn(S) -> Bool,
+  above: Update?,
+  edit seen: Summary,
+  is_reached: fn(Summary) -> Bool,
 ) -> Int? {
-  proved require nodes.size % 2 == 1, from < to, from < item_count(nodes), 0 < to
-  claim if result is some(index) { max(from, 0) <= index < min(to, item_count(nodes)) }
-  claim if result == min(to, item_count(nodes)) - 1 {
-    identical(seen, old seen)
-  } else {
-    not is_reached(seen)
+  if depth == 0 {
+    start = index * block_size
+    end = min(to, start + block_size)
+    return @scan_backward(max(from, start), end, above, edit seen, is_reached)
   }
 
-  claim if algebra.is_lawful() and is_sound(algebra, nodes) {
-    identical(
-      seen,
-      algebra.combine(fold_under(algebra, above, nodes, 1 + (result else from - 1), to), old seen),
-    )
-  } by {
-    search_step(algebra, above, nodes, 1 + (result else from - 1), to)
-  }
+  group = @levels[depth - 1][index]
+  (first, last) = children_in_range(depth, index, from, to)
+  for child in reverse first..=last {
+    pending = group.pendings[slot(child)]
+    if @is_covered(depth - 1, child, from, to) {
+      summary = with_pending(@algebra, above, group.summaries[slot(child)])
+      extended = @algebra.call_combine(summary, seen)
+      if is_reached(extended) {
+        return @last_inside(depth - 1, child, under(@algebra, pending, above), seen, is_reached)
+      }
 
-  claim if algebra.is_lawful() and is_sound(algebra, nodes) and result is some(index) {
-    is_reached(algebra.combine(items_under(algebra, above, nodes)[index], seen))
-  }
-
-  claim if algebra.is_lawful() and is_sound(algebra, nodes) {
-    operations() <= search_limit(item_count(nodes), from, to, result is not none)
-  } except [is_reached]
-
-  claim terminates
-
-  proof if algebra.is_lawful() and is_sound(algebra, nodes) {
-    root_under(algebra, above, nodes)
-    search_step(algebra, above, nodes, from, to)
-    if nodes.size > 1 { children_under(algebra, above, nodes) }
-  }
-
-  size = item_count(nodes)
-  if from <= 0 and size <= to {
-    extended = algebra.call_combine(with_pending(algebra, above, nodes[0].summary), seen)
-    if not is_reached(extended) {
       seen = extended
-      return none
+    } else {
+      below = under(@algebra, pending, above)
+
+      // allow(deep-input): each call is one level lower
+      found = @last_in_range(depth - 1, child, from, to, below, edit seen, is_reached)
+      if found is not none { return found }
+    }
+  }
+
+  none
+}
+
+// Searches a node whose items are known to make the test true. So if no earlier child or item
+// does, the last one must.
+fn SegmentTree.first_inside(
+  self,
+  depth: Int,
+  index: Int,
+  take pending: Update?,
+  take skipped: Summary,
+  is_reached: fn(Summary) -> Bool,
+) -> Int {
+  var node = index, above = pending, seen = skipped
+  for level in reverse @levels[..depth] {
+    group = level[node]
+    var k = 0
+    while k + 1 < group.size {
+      extended = @algebra.call_combine(seen, with_pending(@algebra, above, group.summaries[k]))
+      if is_reached(extended) { break }
+      (seen, k) = (extended, k + 1)
     }
 
-    if size == 1 { return 0 }
+    above = under(@algebra, group.pendings[k], above)
+    node = node * group_size + k
   }
 
-  half = size / 2
-  below = pending_for_children(algebra, nodes[0].pending, above)
-  prove height(half) < height(size) and height(size - half) < height(size)
-  if to > half {
-    right = nodes[2 * half..]
+  start = node * block_size
+  last = min(start + block_size, @leaves.size) - 1
+  @scan_forward(start, last, above, edit seen, is_reached) else last
+}
 
-    // allow(deep-input): each call has half as many items
-    found = last_in_range(algebra, right, from - half, to - half, below, edit seen, is_reached)
-    if found is some(index) { return half + index }
+fn SegmentTree.last_inside(
+  self,
+  depth: Int,
+  index: Int,
+  take pending: Update?,
+  take skipped: Summary,
+  is_reached: fn(Summary) -> Bool,
+) -> Int {
+  var node = index, above = pending, seen = skipped
+  for level in reverse @levels[..depth] {
+    group = level[node]
+    var k = Int(group.size) - 1
+    while k > 0 {
+      extended = @algebra.call_combine(with_pending(@algebra, above, group.summaries[k]), seen)
+      if is_reached(extended) { break }
+      (seen, k) = (extended, k - 1)
+    }
+
+    above = under(@algebra, group.pendings[k], above)
+    node = node * group_size + k
   }
 
-  if from >= half { return none }
-  last_in_range(algebra, nodes[1..2 * half], from, to, below, edit seen, is_reached)
+  start = node * block_size
+  end = min(start + block_size, @leaves.size)
+  @scan_backward(start + 1, end, above, edit seen, is_reached) else start
+}
+
+inline fn SegmentTree.scan_forward(
+  self,
+  from: Int,
+  to: Int,
+  above: Update?,
+  edit seen: Summary,
+  is_reached: fn(Summary) -> Bool,
+) -> Int? {
+  for k, item in @leaves[from..to] {
+    seen = @algebra.call_combine(seen, with_pending(@algebra, above, item))
+    if is_reached(seen) { return from + k }
+  }
+
+  none
+}
+
+inline fn SegmentTree.scan_backward(
+  self,
+  from: Int,
+  to: Int,
+  above: Update?,
+  edit seen: Summary,
+  is_reached: fn(Summary) -> Bool,
+) -> Int? {
+  for k, item in reverse @leaves[from..to] {
+    seen = @algebra.call_combine(with_pending(@algebra, above, item), seen)
+    if is_reached(seen) { return from + k }
+  }
+
+  none
+}
+
+// Returns the first of a group's children that overlaps a range, and the last.
+fn children_in_range(depth: Int, index: Int, from: Int, to: Int) -> (Int, Int) {
+  first = max(index * group_size, ancestor(block_of(from), depth - 1))
+  last = min((index + 1) * group_size - 1, ancestor(block_of(to - 1), depth - 1))
+  (first, last)
+}
+
+// Whether all of a node's items are in a range.
+fn SegmentTree.is_covered(self, depth: Int, index: Int, from: Int, to: Int) -> Bool {
+  width = block_size << (depth * group_bits)
+  from <= index * width and min((index + 1) * width, @leaves.size) <= to
 }
 
 // A node's own pending update is earlier than those above it.
-fn pending_for_children<S: Owned + Copy, U: Owned + Copy>(
+inline fn under<S: Owned + Copy, U: Owned + Copy>(
   algebra: Algebra<S, U>,
   own: U?,
   above: U?,

@@ -5,16 +5,17 @@
 
 pub module
 
-part algebra, checker, lemmas, nodes, search
+part algebra, checker, fold, model, nodes, search, update
 
 // Each item is a Summary of just itself.
 pub type SegmentTree<Summary: Owned + Copy, Update: Owned + Copy> {
   pub readonly algebra: Algebra<Summary, Update>,
-  nodes: List<Node<Summary, Update>>,
-} where nodes.size == 0 or nodes.size % 2 == 1
-  claim every pub method {
-    if (old self).is_valid() { @is_valid() }
-  }
+  // The items, without the updates that are pending above them.
+  leaves: List<Summary>,
+  levels: List<Level<Summary, Update>>,
+  // The fold of all of the items.
+  total: Summary,
+}
 
 // A range is valid if 0 <= from <= to <= size.
 pub data InvalidRange { from: Int, to: Int, size: Int }
@@ -28,115 +29,77 @@ pub fn SegmentTree.new(
   take algebra: Algebra<Summary, Update>,
   items: [Summary],
 ) -> SegmentTree<Summary, Update> {
-  claim identical(result.items(), items) and identical(result.algebra, old algebra)
-  claim if result.algebra.is_lawful() { result.is_valid() }
-  claim operations() <= items.size
+  tested claim identical(result.items(), items) and identical(result.algebra, old algebra)
+  tested claim operations() <= items.size
 
-  var nodes = List<Node<Summary, Update>>()
-  if not items.is_empty() {
-    nodes = List.filled(2 * items.size - 1, Node { summary: algebra.identity })
-    build(algebra, edit nodes, items)
-  }
-
-  SegmentTree { algebra, nodes }
+  (levels, total) = build(algebra, items)
+  SegmentTree { algebra, leaves: items, levels, total }
 }
 
 // Returns the number of items, which never changes.
 pub fn SegmentTree.size(self) -> Int {
-  claim result == @items().size
+  tested claim result == @items().size
 
-  item_count(@nodes)
+  @leaves.size
 }
 
 // Returns the item at a position, or none if there is no such position.
 pub fn SegmentTree.get(self, index: Int) -> Summary? {
-  claim (result is not none) == (0 <= index < @size())
-  claim if @is_valid() { identical(result, @items().get(index)) }
-  claim operations() <= 4 * height(@size())
+  tested claim (result is not none) == (0 <= index < @size())
+  tested claim if @has_shape() { operations() <= height(@size()) }
 
-  if 0 <= index < @size() { fold_range(@algebra, @nodes, index, index + 1) } else { none }
+  @seen_from_root(0, block_of(index), try @leaves.get(index))
 }
 
 // Combines the items of a range from left to right. An empty range gives the identity.
 pub fn SegmentTree.fold(self, from: Int, to: Int) -> Summary fails InvalidRange {
-  claim succeeds == (0 <= from <= to <= @size())
-  claim if succeeds and @is_valid() { identical(result, @plain_fold(from, to)) }
-  claim operations() <= 4 * height(@size())
+  tested claim succeeds == (0 <= from <= to <= @size())
+  tested claim if @has_shape() { operations() <= 6 * height(@size()) + 10 }
 
   check_range(from, to, @size())
-  if from == to { @algebra.identity } else { fold_range(@algebra, @nodes, from, to) }
+  if from == to { return @algebra.identity }
+  if to - from == @size() { @total } else { @fold_range(from, to) }
 }
 
 // Applies an update to each item of a range.
 pub fn SegmentTree.update(edit self, from: Int, to: Int, update: Update) fails InvalidRange {
-  claim succeeds == (0 <= from <= to <= old @size())
-  claim if fails { identical(self, old self) }
-  claim @size() == old @size() and identical(@algebra, old @algebra)
-  claim if succeeds and (old self).is_valid() {
-    @algebra.is_plain_update(old @items(), from, to, update, @items())
-  }
-
-  claim operations() <= 14 * height(@size()) + 2
+  tested claim succeeds == (0 <= from <= to <= old @size())
+  tested claim if fails { identical(self, old self) }
+  tested claim @size() == old @size() and identical(@algebra, old @algebra)
+  tested claim if (old self).has_shape() { operations() <= 25 * height(@size()) + 1 }
 
   check_range(from, to, @size())
-  if from < to { update_range(@algebra, edit @nodes, from, to, update) }
+  if from < to {
+    @total = update_range(@algebra, edit @leaves, edit @levels, from, to, update)
+  }
 }
 
 // Returns the first index in the range for which `is_reached(fold(from, index + 1))` is true, or
 // none if there isn't one. Once the test is true, it has to stay true as the fold grows.
 pub fn SegmentTree.find_first(self, from: Int, to: Int, is_reached: fn(Summary) -> Bool) -> Int?
     fails InvalidRange {
-  claim succeeds == (0 <= from <= to <= @size())
-  claim if succeeds and result is some(index) { from <= index < to }
-  claim if succeeds
-      and @is_valid()
-      and stays_true(from, to, index => is_reached(@plain_fold(from, index + 1))) {
-    every index in from..to {
-      is_reached(@plain_fold(from, index + 1)) == (result is some(first) and first <= index)
-    }
-  }
-
-  claim if succeeds and @is_valid() { operations() <= 11 * height(@size()) + 2 } except [is_reached]
+  tested claim succeeds == (0 <= from <= to <= @size())
+  tested claim if succeeds and result is some(index) { from <= index < to }
+  tested claim if @has_shape() { operations() <= 11 * height(@size()) + 22 } except [is_reached]
 
   check_range(from, to, @size())
   if from == to { return none }
   var seen = @algebra.identity
-  found = first_in_range(@algebra, @nodes, from, to, none, edit seen, is_reached)
-  proof if @is_valid() {
-    stop = found else to
-    prove identical(seen, @plain_fold(from, stop))
-    if stop < to { one_more(self, from, stop + 1) }
-  }
-
-  found
+  @first_in_range(@levels.size, 0, from, to, none, edit seen, is_reached)
 }
 
 // Returns the last index in the range for which `is_reached(fold(index, to))` is true, or none if
 // there isn't one. Once the test is true, it has to stay true as the fold grows to the left.
 pub fn SegmentTree.find_last(self, from: Int, to: Int, is_reached: fn(Summary) -> Bool) -> Int?
     fails InvalidRange {
-  claim succeeds == (0 <= from <= to <= @size())
-  claim if succeeds and result is some(index) { from <= index < to }
-  claim if succeeds
-      and @is_valid()
-      and stays_true(from, to, index => not is_reached(@plain_fold(index, to))) {
-    every index in from..to {
-      is_reached(@plain_fold(index, to)) == (result is some(last) and index <= last)
-    }
-  }
-
-  claim if succeeds and @is_valid() { operations() <= 11 * height(@size()) + 2 } except [is_reached]
+  tested claim succeeds == (0 <= from <= to <= @size())
+  tested claim if succeeds and result is some(index) { from <= index < to }
+  tested claim if @has_shape() { operations() <= 11 * height(@size()) + 22 } except [is_reached]
 
   check_range(from, to, @size())
   if from == to { return none }
   var seen = @algebra.identity
-  found = last_in_range(@algebra, @nodes, from, to, none, edit seen, is_reached)
-  proof if @is_valid() {
-    stop = 1 + (found else from - 1)
-    if from < stop { one_more(self, stop - 1, to) }
-  }
-
-  found
+  @last_in_range(@levels.size, 0, from, to, none, edit seen, is_reached)
 }
 
 fn check_range(from: Int, to: Int, size: Int) fails InvalidRange {
@@ -146,13 +109,11 @@ fn check_range(from: Int, to: Int, size: Int) fails InvalidRange {
 // True of every tree whose algebra is lawful: `new` makes it so, and each method keeps it so. It
 // isn't a claim on all trees, since a program would then have to prove it for its own functions in
 // order to claim anything at all about code that uses one.
-pub spec fn SegmentTree.is_valid(self) -> Bool {
-  @algebra.is_lawful() and (@nodes.size == 0 or is_sound(@algebra, @nodes))
-}
+pub spec fn SegmentTree.is_valid(self) -> Bool { @algebra.is_lawful() and @is_sound() }
 
 // The plain array that the tree stands for. Only claims can use this.
 pub spec fn SegmentTree.items(self) -> [Summary] {
-  if @nodes.size == 0 { [] } else { items_of(@algebra, @nodes) }
+  List.filled_by(@leaves.size, index => @item_below(@levels.size, index))
 }
 
 // The fold of a range of that array. The claims only ask about valid ranges.

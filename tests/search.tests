@@ -76,7 +76,7 @@ test "a search calls its test logarithmically many times" {
 
       expect first == if wanted <= to - from { some(from + wanted - 1) } else { none }
       expect last == if wanted <= to - from { some(to - wanted) } else { none }
-      expect max(forward, backward) <= 4 * height + 1
+      expect max(forward, backward) <= 5 * height + 15
     }
   }
 }

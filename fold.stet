@@ -1,0 +1,54 @@
+// Folds. Each starts at the items and applies pending updates to its answer on the way up, so that
+// it needn't change the tree. A range here is valid, and isn't empty.
+
+part of segment_tree
+
+// Follows the range's two ends up to the group where they meet.
+fn SegmentTree.fold_range(self, from: Int, to: Int) -> Summary {
+  var first = block_of(from), last = block_of(to - 1), depth = 0
+  if first == last {
+    return @seen_from_root(0, first, fold_run(@algebra, @leaves[from..to]))
+  }
+
+  var left = fold_run(@algebra, @leaves[from..(first + 1) * block_size])
+  var right = fold_run(@algebra, @leaves[last * block_size..to])
+  loop {
+    left_group = @levels[depth][parent(first)]
+    right_group = @levels[depth][parent(last)]
+    left = with_pending(@algebra, left_group.pendings[slot(first)], left)
+    right = with_pending(@algebra, right_group.pendings[slot(last)], right)
+    if parent(first) == parent(last) {
+      for summary in left_group.summaries[slot(first) + 1..slot(last)] {
+        left = @algebra.call_combine(left, summary)
+      }
+
+      return @seen_from_root(depth + 1, parent(first), @algebra.call_combine(left, right))
+    }
+
+    for summary in left_group.summaries[slot(first) + 1..] {
+      left = @algebra.call_combine(left, summary)
+    }
+
+    for summary in reverse right_group.summaries[..slot(last)] {
+      right = @algebra.call_combine(summary, right)
+    }
+
+    (first, last, depth) = (parent(first), parent(last), depth + 1)
+  }
+}
+
+// Gives a summary from inside a node the updates that are pending at that node and above it.
+inline fn SegmentTree.seen_from_root(
+  self,
+  depth: Int,
+  index: Int,
+  take inside: Summary,
+) -> Summary {
+  var node = index, summary = inside
+  for level in @levels[depth..] {
+    summary = with_pending(@algebra, level[parent(node)].pendings[slot(node)], summary)
+    node = parent(node)
+  }
+
+  summary
+}

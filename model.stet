@@ -1,0 +1,71 @@
+// What the layout stands for, in the words that the claims use. None of it is compiled.
+
+part of segment_tree
+
+// How many nodes there are at a depth.
+spec fn node_count(size: Int, depth: Int) -> Int {
+  decreases max(depth, 0)
+
+  if depth <= 0 {
+    size.ceil_div(block_size)
+  } else {
+    node_count(size, depth - 1).ceil_div(group_size)
+  }
+}
+
+// How many items a node has at a depth, unless it's the last one there.
+spec fn node_width(depth: Int) -> Int {
+  decreases max(depth, 0)
+  claim result > 0
+
+  if depth <= 0 { block_size } else { group_size * node_width(depth - 1) }
+}
+
+// Whether there are just enough levels, groups and children for the items.
+spec fn SegmentTree.has_shape(self) -> Bool {
+  node_count(@leaves.size, @levels.size) <= 1 and every depth, level in @levels {
+    node_count(@leaves.size, depth) > 1
+      and level.size == node_count(@leaves.size, depth + 1)
+      and every index, group in level {
+        group.size == min(group_size, node_count(@leaves.size, depth) - index * group_size)
+      }
+  }
+}
+
+// Whether each summary is the fold of the items below it.
+spec fn SegmentTree.is_sound(self) -> Bool {
+  @has_shape()
+    and identical(@total, @algebra.plain_fold(@items()))
+    and every depth, level in @levels {
+      every index, group in level {
+        every k in 0..group_size {
+          identical(group.summaries[k], @fold_of_nodes(depth, index * group_size + k, 1))
+        }
+      }
+    }
+}
+
+// The fold of some adjacent nodes, with their own pending updates but not those above them.
+spec fn SegmentTree.fold_of_nodes(self, depth: Int, first: Int, count: Int) -> Summary {
+  require 0 <= depth < @levels.size, 0 <= first, 0 <= count
+
+  start = min(first * node_width(depth), @leaves.size)
+  end = min((first + count) * node_width(depth), @leaves.size)
+  @algebra.plain_fold(List.filled_by(end - start, k => @item_below(depth + 1, start + k)))
+}
+
+// An item, with the updates that are pending in the first few levels.
+spec fn SegmentTree.item_below(self, level_count: Int, index: Int) -> Summary {
+  require 0 <= level_count <= @levels.size, 0 <= index < @leaves.size
+  decreases level_count
+
+  if level_count == 0 { return @leaves[index] }
+  item = @item_below(level_count - 1, index)
+  node = index / node_width(level_count - 1)
+  group = @levels[level_count - 1].get(node / group_size) else return item
+  if group.pendings[node % group_size] is some(update) {
+    @algebra.apply(update, item)
+  } else {
+    item
+  }
+}

@@ -1,0 +1,97 @@
+// Runs the `tested` claims, which count only the calls that are made from this file.
+import random
+
+data Sum { total: Int, count: Int }
+
+// Either replaces each item with `amount`, or adds that to it.
+data Change { replaces: Bool, amount: Int }
+
+type Length = Int where 0 <= it <= 300
+type Sums = SegmentTree<Sum, Change>
+
+fn add(left: Sum, right: Sum) -> Sum {
+  Sum { total: left.total + right.total, count: left.count + right.count }
+}
+
+fn then(earlier: Change, later: Change) -> Change {
+  if later.replaces { later } else { Change { ..earlier, amount: earlier.amount + later.amount } }
+}
+
+fn changed(change: Change, sum: Sum) -> Sum {
+  kept = if change.replaces { 0 } else { sum.total }
+  Sum { ..sum, total: kept + change.amount * sum.count }
+}
+
+fn sums() -> Algebra<Sum, Change> {
+  Algebra { identity: Sum { total: 0, count: 0 }, combine: add, compose: then, apply: changed }
+}
+
+fn numbers(size: Int) -> List<Sum> { List.filled_by(size, total => Sum { total, count: 1 }) }
+
+test "a tree stays sound, and stands for the plain array" {
+  set_max_claim_steps(1_000_000_000)
+  size = each(0, 1, 16, 17, 50, 129, 160)
+  var rng = random.new(size), tree = checked_new(size)
+  for step in 0..16 {
+    length = rng.below(min(size, if step < 8 { 32 } else { size }) + 1)
+    from = rng.below(size - length + 1)
+    change = Change { replaces: rng.below(2) == 0, amount: rng.below(100) }
+    checked_update(edit tree, from, from + length, change)
+  }
+}
+
+// A test can't tell that an algebra is lawful, so a claim that starts from `is_valid` could never
+// fail one. These two make such claims of an algebra that's known to be lawful.
+fn checked_new(size: Length) -> Sums {
+  tested claim result.is_sound() and identical(result.items(), numbers(size))
+
+  SegmentTree.new(sums(), numbers(size))
+}
+
+fn checked_update(edit tree: Sums, from: Int, to: Int, change: Change) {
+  tested claim if (old tree).is_sound() and succeeds {
+    tree.is_sound()
+      and tree.algebra.is_plain_update(old tree.items(), from, to, change, tree.items())
+  }
+
+  tree.update(from, to, change)
+}
+
+// Leaves an update pending on every node, since that's when the tree has the most to do.
+fn layered(size: Int) -> Sums {
+  var tree = SegmentTree.new(sums(), numbers(size))
+  for edit level in tree.levels {
+    for edit group in level {
+      for k in 0..group.size { group.pendings[k] = Change { replaces: false, amount: 0 } }
+    }
+  }
+
+  tree
+}
+
+test "the costliest calls keep to their limits" {
+  set_max_claim_steps(1_000_000_000)
+  size = each(0, 1, 2, 16, 17, 32, 33, 128, 129, 256, 1024, 2048)
+  (from, to) = each((0, size), (1, size - 1), (1, size), (0, size - 1), (1, min(size, 33)), (-1, 0))
+  var tree = if each(true, false) { layered(size) } else { SegmentTree.new(sums(), numbers(size)) }
+  if from < 0 or from > to {
+    expect tree.get(-1) is none
+    expect tree.fold(from, to) fails InvalidRange { .. }
+    expect tree.find_first(from, to, _ => true) fails InvalidRange { .. }
+    expect tree.find_last(from, to, _ => true) fails InvalidRange { .. }
+    expect tree.update(from, to, Change { replaces: true, amount: 1 }) fails InvalidRange { .. }
+    return
+  }
+
+  expect (tree.get(from) is none) == (from == size)
+  expect tree.fold(from, to).count == to - from
+  for wanted in [1, max(1, to - from - 16), max(1, to - from), to - from + 1] {
+    first = tree.find_first(from, to, sum => sum.count >= wanted)
+    last = tree.find_last(from, to, sum => sum.count >= wanted)
+    expect first == if wanted <= to - from { some(from + wanted - 1) } else { none }
+    expect last == if wanted <= to - from { some(to - wanted) } else { none }
+  }
+
+  tree.update(from, to, Change { replaces: true, amount: 1 })
+  expect tree.fold(from, to).total == to - from
+}
