@@ -24,13 +24,14 @@ InvalidRange is Shown {
   fn text(self) -> Text { "{@from}..{@to} isn't a range within 0..{@size}" }
 }
 
-// Makes a tree that holds a copy of the items, in linear time.
+// Makes a tree of the items, in linear time. It keeps the list, which is only copied if the caller
+// still uses it.
 pub fn SegmentTree.new(
   take algebra: Algebra<Summary, Update>,
-  items: [Summary],
+  take items: List<Summary>,
 ) -> SegmentTree<Summary, Update> {
-  tested claim identical(result.items(), items) and identical(result.algebra, old algebra)
-  tested claim operations() <= items.size
+  tested claim identical(result.items(), old items) and identical(result.algebra, old algebra)
+  tested claim operations() <= old items.size
 
   (levels, total) = build(algebra, items)
   SegmentTree { algebra, leaves: items, levels, total }

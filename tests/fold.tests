@@ -23,3 +23,17 @@ test "a fold of an invalid range is refused" {
 }
 
 expect "{InvalidRange { from: 2, to: 9, size: 5 }}" == "2..9 isn't a range within 0..5"
+
+test "a tree can be made from a list, a slice or an array, and leaves that as it was" {
+  list = words.items(["a", "b"])
+  array = [list[0], list[1]]
+  var from_list = SegmentTree.new(words.algebra(), list)
+  var from_slice = SegmentTree.new(words.algebra(), list[1..])
+  var from_array = SegmentTree.new(words.algebra(), array)
+  from_list.update(0, 2, "!")
+  from_slice.update(0, 1, "!")
+  from_array.update(0, 2, "!")
+  expect from_list.fold(0, 2) == ["a!", "b!"] and from_array.fold(0, 2) == ["a!", "b!"]
+  expect from_slice.fold(0, 1) == ["b!"]
+  expect list == words.items(["a", "b"]) and array[0] == ["a"]
+}
