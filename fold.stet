@@ -3,6 +3,20 @@
 
 part of segment_tree
 
+// Folds `0..to`, which only needs one path.
+fn SegmentTree.fold_start(self, to: Int) -> Summary {
+  var node = block_of(to - 1)
+  var folded = fold_run(@algebra, @leaves[node * block_size..to])
+  for level in @levels {
+    group = level[parent(node)]
+    inside = with_pending(@algebra, group.pendings[slot(node)], folded)
+    folded = @algebra.call_combine(group.befores[slot(node)], inside)
+    node = parent(node)
+  }
+
+  folded
+}
+
 // Follows the range's two ends up to the group where they meet.
 fn SegmentTree.fold_range(self, from: Int, to: Int) -> Summary {
   var first = block_of(from), last = block_of(to - 1), depth = 0
@@ -29,10 +43,7 @@ fn SegmentTree.fold_range(self, from: Int, to: Int) -> Summary {
       left = @algebra.call_combine(left, summary)
     }
 
-    for summary in reverse right_group.summaries[..slot(last)] {
-      right = @algebra.call_combine(summary, right)
-    }
-
+    right = @algebra.call_combine(right_group.befores[slot(last)], right)
     (first, last, depth) = (parent(first), parent(last), depth + 1)
   }
 }

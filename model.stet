@@ -40,6 +40,7 @@ spec fn SegmentTree.is_sound(self) -> Bool {
       every index, group in level {
         every k in 0..group_size {
           identical(group.summaries[k], @fold_of_nodes(depth, index * group_size + k, 1))
+            and identical(group.befores[k], @fold_of_nodes(depth, index * group_size, k))
         }
       }
     }

@@ -16,6 +16,8 @@ const group_bits = 3
 const group_size = 1 << group_bits
 
 type Group<Summary: Owned + Copy, Update: Owned + Copy> {
+  // For each child, the fold of the earlier children's summaries. The first is the identity.
+  befores: [Summary; group_size],
   // For each child, an update that the nodes or items below it haven't had yet. It's later than
   // any that they hold.
   pendings: [Update?; group_size],
@@ -59,7 +61,8 @@ fn build<S: Owned + Copy, U: Owned + Copy>(
 }
 
 fn empty_group<S: Owned + Copy, U: Owned + Copy>(algebra: Algebra<S, U>) -> Group<S, U> {
-  Group { pendings: [none; group_size], summaries: [algebra.identity; group_size], size: 0 }
+  blank = [algebra.identity; group_size]
+  Group { befores: blank, pendings: [none; group_size], summaries: blank, size: 0 }
 }
 
 // Gives an empty group its children, and returns their fold.
@@ -70,7 +73,14 @@ fn fill_group<S: Owned + Copy, U: Owned + Copy>(
 ) -> S {
   group.size = u8(children.size)
   for k, child in children { group.summaries[k] = child }
-  fold_run(algebra, children)
+
+  var folded = children[0]
+  for k in 1..group_size {
+    group.befores[k] = folded
+    if k < children.size { folded = algebra.call_combine(folded, children[k]) }
+  }
+
+  folded
 }
 
 // The run can't be empty.

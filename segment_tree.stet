@@ -55,11 +55,12 @@ pub fn SegmentTree.get(self, index: Int) -> Summary? {
 // Combines the items of a range from left to right. An empty range gives the identity.
 pub fn SegmentTree.fold(self, from: Int, to: Int) -> Summary fails InvalidRange {
   tested claim succeeds == (0 <= from <= to <= @size())
-  tested claim if @has_shape() { operations() <= 6 * height(@size()) + 10 }
+  tested claim if @has_shape() { operations() <= 4 * height(@size()) + 20 }
 
   check_range(from, to, @size())
   if from == to { return @algebra.identity }
-  if to - from == @size() { @total } else { @fold_range(from, to) }
+  if from > 0 { return @fold_range(from, to) }
+  if to == @size() { @total } else { @fold_start(to) }
 }
 
 // Applies an update to each item of a range.

@@ -127,12 +127,17 @@ inline fn carry_up<S: Owned + Copy, U: Owned + Copy>(
   summary
 }
 
-// Returns the fold of a group's children. Folding its spare ones too is faster than a test.
+// Works out a group's `befores`, and returns the fold of its children. Folding its spare ones too
+// is faster than a test.
 inline fn summarize<S: Owned + Copy, U: Owned + Copy>(
   algebra: Algebra<S, U>,
   edit group: Group<S, U>,
 ) -> S {
   var folded = group.summaries[0]
-  for k in 1..group_size { folded = algebra.call_combine(folded, group.summaries[k]) }
+  for k in 1..group_size {
+    group.befores[k] = folded
+    folded = algebra.call_combine(folded, group.summaries[k])
+  }
+
   folded
 }
