@@ -6,6 +6,16 @@
 
 part of segment_tree
 
+inline fn SegmentTree.first_in_all(self, is_reached: fn(Summary) -> Bool) -> Int? {
+  if not is_reached(@total) { return none }
+  @first_inside(@levels.size, 0, none, @algebra.identity, is_reached)
+}
+
+inline fn SegmentTree.last_in_all(self, is_reached: fn(Summary) -> Bool) -> Int? {
+  if not is_reached(@total) { return none }
+  @last_inside(@levels.size, 0, none, @algebra.identity, is_reached)
+}
+
 // Searches the part of a node that's in a range. They have to overlap.
 fn SegmentTree.first_in_range(
   self,
@@ -100,13 +110,7 @@ fn SegmentTree.first_inside(
   var node = index, above = pending, seen = skipped
   for level in reverse @levels[..depth] {
     group = level[node]
-    var k = 0
-    while k + 1 < group.size {
-      extended = @algebra.call_combine(seen, with_pending(@algebra, above, group.summaries[k]))
-      if is_reached(extended) { break }
-      (seen, k) = (extended, k + 1)
-    }
-
+    k = first_child(@algebra, group, above, edit seen, is_reached)
     above = under(@algebra, group.pendings[k], above)
     node = node * group_size + k
   }
@@ -127,13 +131,7 @@ fn SegmentTree.last_inside(
   var node = index, above = pending, seen = skipped
   for level in reverse @levels[..depth] {
     group = level[node]
-    var k = Int(group.size) - 1
-    while k > 0 {
-      extended = @algebra.call_combine(with_pending(@algebra, above, group.summaries[k]), seen)
-      if is_reached(extended) { break }
-      (seen, k) = (extended, k - 1)
-    }
-
+    k = last_child(@algebra, group, above, edit seen, is_reached)
     above = under(@algebra, group.pendings[k], above)
     node = node * group_size + k
   }
@@ -141,6 +139,56 @@ fn SegmentTree.last_inside(
   start = node * block_size
   end = min(start + block_size, @leaves.size)
   @scan_backward(start + 1, end, above, edit seen, is_reached) else start
+}
+
+// Returns the first child that makes the test true, and adds those before it to `seen`. It counts
+// the children that leave the test false, since a branch to stop at the right one would usually be
+// mispredicted.
+inline fn first_child<S: Owned + Copy, U: Owned + Copy>(
+  algebra: Algebra<S, U>,
+  group: Group<S, U>,
+  above: U?,
+  edit seen: S,
+  is_reached: fn(S) -> Bool,
+) -> Int {
+  var k = 0
+  if above is some(update) {
+    for j in 1..group.size {
+      k += Int(
+        not is_reached(algebra.call_combine(seen, algebra.call_apply(update, group.befores[j])))
+      )
+    }
+
+    // `befores[0]` is the identity, which mustn't be updated.
+    extended = algebra.call_combine(seen, algebra.call_apply(update, group.befores[max(k, 1)]))
+    seen = [seen, extended][Int(k > 0)]
+  } else {
+    for j in 1..group.size {
+      k += Int(not is_reached(algebra.call_combine(seen, group.befores[j])))
+    }
+
+    seen = algebra.call_combine(seen, group.befores[k])
+  }
+
+  k
+}
+
+inline fn last_child<S: Owned + Copy, U: Owned + Copy>(
+  algebra: Algebra<S, U>,
+  group: Group<S, U>,
+  above: U?,
+  edit seen: S,
+  is_reached: fn(S) -> Bool,
+) -> Int {
+  var k = Int(group.size) - 1, afters = [seen; group_size]
+  for j in reverse 1..group.size {
+    seen = algebra.call_combine(with_pending(algebra, above, group.summaries[j]), seen)
+    afters[j - 1] = seen
+    k -= Int(not is_reached(seen))
+  }
+
+  seen = copy afters[k]
+  k
 }
 
 inline fn SegmentTree.scan_forward(

@@ -86,6 +86,8 @@ pub fn SegmentTree.find_first(self, from: Int, to: Int, is_reached: fn(Summary) 
 
   check_range(from, to, @size())
   if from == to { return none }
+  if to - from == @size() { return @first_in_all(is_reached) }
+
   var seen = @algebra.identity
   @first_in_range(@levels.size, 0, from, to, none, edit seen, is_reached)
 }
@@ -100,6 +102,8 @@ pub fn SegmentTree.find_last(self, from: Int, to: Int, is_reached: fn(Summary) -
 
   check_range(from, to, @size())
   if from == to { return none }
+  if to - from == @size() { return @last_in_all(is_reached) }
+
   var seen = @algebra.identity
   @last_in_range(@levels.size, 0, from, to, none, edit seen, is_reached)
 }

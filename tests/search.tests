@@ -1,3 +1,4 @@
+import random
 import segment_tree { Algebra, InvalidRange, SegmentTree }
 import ./words { Words }
 
@@ -78,5 +79,19 @@ test "a search calls its test logarithmically many times" {
       expect last == if wanted <= to - from { some(to - wanted) } else { none }
       expect max(forward, backward) <= 5 * height + 15
     }
+  }
+}
+
+test "a test that doesn't stay true can't make a search leave its range" (seed: u16) {
+  size = 300
+  sums = Algebra<Int, Int> { identity: 0, combine: plus, compose: times, apply: times }
+  tree = SegmentTree.new(sums, List.filled(size, 1))
+  var rng = random.new(Int(seed))
+  for (from, to) in [(0, size), (1, size), (17, 290)] {
+    if tree.find_first(from, to, _ => rng.below(3) == 0) is some(first) {
+      expect from <= first < to
+    }
+
+    if tree.find_last(from, to, _ => rng.below(3) == 0) is some(last) { expect from <= last < to }
   }
 }
