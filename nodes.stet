@@ -83,6 +83,12 @@ fn fill_group<S: Owned + Copy, U: Owned + Copy>(
   folded
 }
 
+// Asks for every fourth item, which is each cache line if an item has up to 16 bytes.
+inline fn prefetch_block<S: Owned + Copy>(items: [S], block: Int) {
+  for k in 0..block_size by 4 { items.prefetch(block * block_size + k) }
+  items.prefetch((block + 1) * block_size - 1)
+}
+
 // The run can't be empty.
 inline fn fold_run<S: Owned + Copy, U: Owned + Copy>(algebra: Algebra<S, U>, run: [S]) -> S {
   var folded = run[0]

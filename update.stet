@@ -18,6 +18,15 @@ fn update_range<S: Owned + Copy, U: Owned + Copy>(
   first = block_of(from)
   last = block_of(to - 1)
 
+  // In a large tree these won't be in the cache, and can be on their way during the descent.
+  if levels.first() is some(lowest) {
+    lowest.prefetch(parent(first))
+    lowest.prefetch(parent(last))
+  }
+
+  prefetch_block(items, first)
+  prefetch_block(items, last)
+
   // `left` and `right` have been taken from the latest node on each path, and not yet pushed.
   var left: U? = none, right: U? = none, fork = levels.size
   while fork > 0 {
@@ -70,7 +79,18 @@ inline fn push_down<S: Owned + Copy, U: Owned + Copy>(
   pending: U?,
 ) {
   update = pending else return
-  update_children(algebra, edit group, 0, group.size, update)
+  if group.size < group_size {
+    return update_children(algebra, edit group, 0, group.size, update)
+  }
+
+  // With constant bounds, these loops are unrolled.
+  for k in 0..group_size {
+    group.summaries[k] = algebra.call_apply(update, group.summaries[k])
+  }
+
+  for k in 0..group_size {
+    group.pendings[k] = followed_by(algebra, group.pendings[k], update)
+  }
 }
 
 // Updates every item below some of a group's children, by changing only the group.
@@ -101,7 +121,16 @@ inline fn update_block<S: Owned + Copy, U: Owned + Copy>(
   start = block * block_size
   end = min(start + block_size, items.size)
   if pending is some(earlier) {
-    for edit item in items[start..end] { item = algebra.call_apply(earlier, item) }
+    // One pass of a fixed length does it all, so there's no branch to mispredict.
+    choices = [earlier, algebra.call_compose(earlier, update)]
+    var folded = algebra.identity
+    for index in start..end {
+      is_in_range = (from <= index) & (index < to)
+      items[index] = algebra.call_apply(choices[Int(is_in_range)], items[index])
+      folded = algebra.call_combine(folded, items[index])
+    }
+
+    return folded
   }
 
   for edit item in items[max(from, start)..min(to, end)] { item = algebra.call_apply(update, item) }
