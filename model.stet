@@ -32,7 +32,7 @@ spec fn SegmentTree.has_shape(self) -> Bool {
   }
 }
 
-// Whether each summary is the fold of the items below it.
+// Whether each summary is the fold of the items below it, and only a lazy tree has pending updates.
 spec fn SegmentTree.is_sound(self) -> Bool {
   @has_shape()
     and identical(@total, @algebra.plain_fold(@items()))
@@ -41,6 +41,7 @@ spec fn SegmentTree.is_sound(self) -> Bool {
         every k in 0..group_size {
           identical(group.summaries[k], @fold_of_nodes(depth, index * group_size + k, 1))
             and identical(group.befores[k], @fold_of_nodes(depth, index * group_size, k))
+            and (@is_lazy or group.pendings[k] is none)
         }
       }
     }

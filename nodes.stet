@@ -15,6 +15,9 @@ const block_size = 1 << block_bits
 const group_bits = 3
 const group_size = 1 << group_bits
 
+// A range of up to this many items is quicker to go through than to look up.
+const short_range = 2 * block_size
+
 type Group<Summary: Owned + Copy, Update: Owned + Copy> {
   // For each child, the fold of the earlier children's summaries. The first is the identity.
   befores: [Summary; group_size],

@@ -15,6 +15,8 @@ pub type SegmentTree<Summary: Owned + Copy, Update: Owned + Copy> {
   levels: List<Level<Summary, Update>>,
   // The fold of all of the items.
   total: Summary,
+  // Until an update of a long range sets this, nothing is pending and the leaves are the items.
+  is_lazy: Bool = false,
 }
 
 // A range is valid if 0 <= from <= to <= size.
@@ -59,8 +61,9 @@ pub fn SegmentTree.fold(self, from: Int, to: Int) -> Summary fails InvalidRange 
 
   check_range(from, to, @size())
   if from == to { return @algebra.identity }
-  if from > 0 { return @fold_range(from, to) }
-  if to == @size() { @total } else { @fold_start(to) }
+  if to - from == @size() { return @total }
+  if @can_scan(from, to) { return fold_run(@algebra, @leaves[from..to]) }
+  if from == 0 { @fold_start(to) } else { @fold_range(from, to) }
 }
 
 // Applies an update to each item of a range.
@@ -71,7 +74,11 @@ pub fn SegmentTree.update(edit self, from: Int, to: Int, update: Update) fails I
   tested claim if (old self).has_shape() { operations() <= 25 * height(@size()) + 1 }
 
   check_range(from, to, @size())
-  if from < to {
+  if from == to { return }
+  if @can_scan(from, to) {
+    @total = update_items(@algebra, edit @leaves, edit @levels, from, to, update)
+  } else {
+    @is_lazy = true
     @total = update_range(@algebra, edit @leaves, edit @levels, from, to, update)
   }
 }
@@ -89,6 +96,7 @@ pub fn SegmentTree.find_first(self, from: Int, to: Int, is_reached: fn(Summary) 
   if to - from == @size() { return @first_in_all(is_reached) }
 
   var seen = @algebra.identity
+  if @can_scan(from, to) { return @scan_forward(from, to, none, edit seen, is_reached) }
   @first_in_range(@levels.size, 0, from, to, none, edit seen, is_reached)
 }
 
@@ -105,7 +113,13 @@ pub fn SegmentTree.find_last(self, from: Int, to: Int, is_reached: fn(Summary) -
   if to - from == @size() { return @last_in_all(is_reached) }
 
   var seen = @algebra.identity
+  if @can_scan(from, to) { return @scan_backward(from, to, none, edit seen, is_reached) }
   @last_in_range(@levels.size, 0, from, to, none, edit seen, is_reached)
+}
+
+// Whether it's right, and quickest, to work on a range's leaves directly.
+fn SegmentTree.can_scan(self, from: Int, to: Int) -> Bool {
+  not @is_lazy and to - from <= short_range
 }
 
 fn check_range(from: Int, to: Int, size: Int) fails InvalidRange {

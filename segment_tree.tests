@@ -60,6 +60,7 @@ fn checked_update(edit tree: Sums, from: Int, to: Int, change: Change) {
 // Leaves an update pending on every node, since that's when the tree has the most to do.
 fn layered(size: Int) -> Sums {
   var tree = SegmentTree.new(sums(), numbers(size))
+  tree.is_lazy = true
   for edit level in tree.levels {
     for edit group in level {
       for k in 0..group.size { group.pendings[k] = Change { replaces: false, amount: 0 } }

@@ -5,6 +5,39 @@
 
 part of segment_tree
 
+// Updates a short range item by item, which leaves nothing pending. The tree can't have any pending
+// updates already.
+fn update_items<S: Owned + Copy, U: Owned + Copy>(
+  algebra: Algebra<S, U>,
+  edit items: [S],
+  edit levels: [Level<S, U>],
+  from: Int,
+  to: Int,
+  update: U,
+) -> S {
+  for edit item in items[from..to] { item = algebra.call_apply(update, item) }
+
+  var first = block_of(from), last = block_of(to - 1)
+  for block in first..last {
+    levels[0][parent(block)].summaries[slot(block)] = fold_block(algebra, items, block)
+  }
+
+  // The range is in at most two groups of each level.
+  var summary = fold_block(algebra, items, last)
+  for depth in 0..levels.size {
+    edit group = levels[depth][parent(last)]
+    group.summaries[slot(last)] = summary
+    summary = summarize(algebra, edit group)
+    (first, last) = (parent(first), parent(last))
+    if first != last {
+      other = summarize(algebra, edit levels[depth][first])
+      levels[depth + 1][parent(first)].summaries[slot(first)] = other
+    }
+  }
+
+  summary
+}
+
 // Goes down to the blocks at the range's two ends, and leaves the update pending on the nodes
 // between those paths. Then it comes back up them, and works out their summaries.
 fn update_range<S: Owned + Copy, U: Owned + Copy>(
