@@ -77,9 +77,14 @@ pub fn SegmentTree.update(edit self, from: Int, to: Int, update: Update) fails I
   if from == to { return }
   if @can_scan(from, to) {
     @total = update_items(@algebra, edit @leaves, edit @levels, from, to, update)
+    return
+  }
+
+  @is_lazy = true
+  @total = if to - from == @size() and not @levels.is_empty() {
+    update_all(@algebra, edit @levels[@levels.size - 1][0], update)
   } else {
-    @is_lazy = true
-    @total = update_range(@algebra, edit @leaves, edit @levels, from, to, update)
+    update_range(@algebra, edit @leaves, edit @levels, from, to, update)
   }
 }
 

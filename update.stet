@@ -38,6 +38,16 @@ fn update_items<S: Owned + Copy, U: Owned + Copy>(
   summary
 }
 
+// Updates every item by changing only the top group.
+fn update_all<S: Owned + Copy, U: Owned + Copy>(
+  algebra: Algebra<S, U>,
+  edit top: Group<S, U>,
+  update: U,
+) -> S {
+  update_children(algebra, edit top, 0, top.size, update)
+  summarize(algebra, edit top)
+}
+
 // Goes down to the blocks at the range's two ends, and leaves the update pending on the nodes
 // between those paths. Then it comes back up them, and works out their summaries.
 fn update_range<S: Owned + Copy, U: Owned + Copy>(
