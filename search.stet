@@ -27,6 +27,8 @@ fn SegmentTree.first_in_range(
   edit seen: Summary,
   is_reached: fn(Summary) -> Bool,
 ) -> Int? {
+  claim terminates
+
   if depth == 0 {
     start = index * block_size
     end = min(to, start + block_size)
@@ -67,6 +69,8 @@ fn SegmentTree.last_in_range(
   edit seen: Summary,
   is_reached: fn(Summary) -> Bool,
 ) -> Int? {
+  claim terminates
+
   if depth == 0 {
     start = index * block_size
     end = min(to, start + block_size)

@@ -32,7 +32,7 @@ pub fn SegmentTree.new(
   take algebra: Algebra<Summary, Update>,
   take items: List<Summary>,
 ) -> SegmentTree<Summary, Update> {
-  tested claim identical(result.items(), old items) and identical(result.algebra, old algebra)
+  claim identical(result.items(), old items) and identical(result.algebra, old algebra)
   tested claim operations() <= old items.size
 
   (levels, total) = build(algebra, items)
@@ -41,14 +41,14 @@ pub fn SegmentTree.new(
 
 // Returns the number of items, which never changes.
 pub fn SegmentTree.size(self) -> Int {
-  tested claim result == @items().size
+  claim result == @items().size
 
   @leaves.size
 }
 
 // Returns the item at a position, or none if there is no such position.
 pub fn SegmentTree.get(self, index: Int) -> Summary? {
-  tested claim (result is not none) == (0 <= index < @size())
+  claim (result is not none) == (0 <= index < @size())
   tested claim if @has_shape() { operations() <= height(@size()) }
 
   @seen_from_root(0, block_of(index), try @leaves.get(index))
@@ -56,7 +56,7 @@ pub fn SegmentTree.get(self, index: Int) -> Summary? {
 
 // Combines the items of a range from left to right. An empty range gives the identity.
 pub fn SegmentTree.fold(self, from: Int, to: Int) -> Summary fails InvalidRange {
-  tested claim succeeds == (0 <= from <= to <= @size())
+  claim succeeds == (0 <= from <= to <= @size())
   tested claim if @has_shape() { operations() <= 4 * height(@size()) + 20 }
 
   check_range(from, to, @size())
@@ -68,9 +68,9 @@ pub fn SegmentTree.fold(self, from: Int, to: Int) -> Summary fails InvalidRange 
 
 // Applies an update to each item of a range.
 pub fn SegmentTree.update(edit self, from: Int, to: Int, update: Update) fails InvalidRange {
-  tested claim succeeds == (0 <= from <= to <= old @size())
-  tested claim if fails { identical(self, old self) }
-  tested claim @size() == old @size() and identical(@algebra, old @algebra)
+  claim succeeds == (0 <= from <= to <= old @size())
+  claim if fails { identical(self, old self) }
+  claim @size() == old @size() and identical(@algebra, old @algebra)
   tested claim if (old self).has_shape() { operations() <= 25 * height(@size()) + 1 }
 
   check_range(from, to, @size())
@@ -92,7 +92,7 @@ pub fn SegmentTree.update(edit self, from: Int, to: Int, update: Update) fails I
 // none if there isn't one. Once the test is true, it has to stay true as the fold grows.
 pub fn SegmentTree.find_first(self, from: Int, to: Int, is_reached: fn(Summary) -> Bool) -> Int?
     fails InvalidRange {
-  tested claim succeeds == (0 <= from <= to <= @size())
+  claim succeeds == (0 <= from <= to <= @size())
   tested claim if succeeds and result is some(index) { from <= index < to }
   tested claim if @has_shape() { operations() <= 11 * height(@size()) + 22 } except [is_reached]
 
@@ -109,7 +109,7 @@ pub fn SegmentTree.find_first(self, from: Int, to: Int, is_reached: fn(Summary) 
 // there isn't one. Once the test is true, it has to stay true as the fold grows to the left.
 pub fn SegmentTree.find_last(self, from: Int, to: Int, is_reached: fn(Summary) -> Bool) -> Int?
     fails InvalidRange {
-  tested claim succeeds == (0 <= from <= to <= @size())
+  claim succeeds == (0 <= from <= to <= @size())
   tested claim if succeeds and result is some(index) { from <= index < to }
   tested claim if @has_shape() { operations() <= 11 * height(@size()) + 22 } except [is_reached]
 
@@ -131,9 +131,10 @@ fn check_range(from: Int, to: Int, size: Int) fails InvalidRange {
   if not (0 <= from <= to <= size) { fail InvalidRange { from, to, size } }
 }
 
-// True of every tree whose algebra is lawful: `new` makes it so, and each method keeps it so. It
-// isn't a claim on all trees, since a program would then have to prove it for its own functions in
-// order to claim anything at all about code that uses one.
+// True of every tree whose algebra is lawful: `new` makes it so, and each method keeps it so.
+// That's only tested, in segment_tree.tests. It isn't a claim on all trees, since a program would
+// then have to prove it for its own functions in order to claim anything at all about code that
+// uses one.
 pub spec fn SegmentTree.is_valid(self) -> Bool { @algebra.is_lawful() and @is_sound() }
 
 // The plain array that the tree stands for. Only claims can use this.
