@@ -14,5 +14,6 @@
 
 ## Other rules that a user would notice
 - A search never tries its test on an empty fold. So a test that's always true finds the nearest item of the range, and a search of an empty range finds nothing.
+- A search may try its test on folds that go past its answer, though never past its range. If the test doesn't stay true, the answer is none or some index of the range.
 - A sequence may have no items. Its only valid range is 0..0.
 - `check_laws` tries identity, associativity, distribution and composition in that order, and returns the first counterexample. It doesn't add the identity to the samples.

@@ -31,15 +31,26 @@ Each item is a summary of just itself. Positions start at 0, and a range include
 
 | Call | What it does | Most calls of your algebra |
 |-|-|-|
-| `SegmentTree.new(algebra, items)` | Makes a tree of n items. | n |
+| `SegmentTree.new(algebra, items)` | Makes a tree of n items. It keeps the list, or a copy if you still use it. | n |
 | `size()` | Returns n. | |
-| `get(index)` | Returns an item, or none if there's no such position. | 4h |
-| `fold(from, to)` | Combines a range from left to right. An empty one gives the identity. | 4h |
-| `update(from, to, update)` | Applies an update to each item of a range. | 14h + 2 |
-| `find_first(from, to, test)` | Returns the first index for which `test(fold(from, index + 1))` is true, or none. | 11h + 2 |
-| `find_last(from, to, test)` | Returns the last index for which `test(fold(index, to))` is true, or none. | 11h + 2 |
+| `get(index)` | Returns an item, or none if there's no such position. | h |
+| `fold(from, to)` | Combines a range from left to right. An empty one gives the identity. | 4h + 20 |
+| `update(from, to, update)` | Applies an update to each item of a range. | 25h + 1 |
+| `find_first(from, to, test)` | Returns the first index for which `test(fold(from, index + 1))` is true, or none. | 11h + 22 |
+| `find_last(from, to, test)` | Returns the last index for which `test(fold(index, to))` is true, or none. | 11h + 22 |
 
-Here h is log2(n), rounded up. A range is valid if `0 <= from <= to <= size()`, and any other fails with `InvalidRange`. Only `update` changes the tree. With a million items and sums of Ints, an update, a fold or a search takes about a microsecond.
+Here h is log2(n), rounded up. A range is valid if `0 <= from <= to <= size()`, and any other fails with `InvalidRange`. Only `update` changes the tree.
+
+## Speed
+The items are kept in blocks of 16, under a tree with 8 children to a node. With a million items and sums of Ints, an update, a fold or a search of a random range takes 0.2 to 0.4 µs.
+
+| Load | Each step | Time | Memory |
+|-|-|-|-|
+| demo/calendar_load.stet: 3 million bookings on 3,650 days | An update, a search, perhaps an undo, and a fold | 0.26 s | 0.5 MB |
+| demo/table_load.stet: a million rounds on a million rows | An update, a search, two folds and a `get` | 0.5 s | 19 MB |
+
+- A tree whose updates have all been of up to 32 items is about twice as fast on ranges that short. One longer update ends that for good.
+- Wide nodes trade more calls of your algebra for fewer cache misses and mispredicted branches. That pays if the functions are cheap. With summaries that allocate, it was about 15% slower than a binary tree.
 
 ## The laws
 An `Algebra` holds an identity and three named functions: `combine(left, right)`, `compose(earlier, later)` and `apply(update, summary)`.
@@ -60,28 +71,27 @@ The tree doesn't check any of that, and gives wrong answers if it's false. So tr
 **Passing proves nothing beyond those samples.**
 
 ## Demos
-demo/ is a project to start from. bookings.stet finds the first day over capacity, table_view.stet resizes rows and finds the one at a scroll offset, and large.stet times a million items. From this folder:
+demo/ is a project to start from. bookings.stet finds the first day over capacity, table_view.stet resizes rows and finds the one at a scroll offset, large.stet times a million items, and the two loads above print their own times. From this folder:
 
     cp -r demo ../tree_demo && package=$PWD && cd ../tree_demo
     stet add "$package" acme/segment_tree
     stet build table_view.stet -o table_view && ./table_view
 
 ## What's proved
-For any functions that obey the laws on all values:
-- After any updates, `get` and `fold` give what a plain array would, element by element.
-- If a search's test stays true along the range, the search gives the place where a plain scan would stop, and none only if there isn't one.
-- A search calls your algebra no more often than the table says.
-
 For any functions at all:
 - A range is refused exactly when it's invalid, and a refused update changes nothing.
-- The other calls keep to the table's counts.
+- A new tree stores the items that it was given, and an update never changes the size or the algebra.
+- `get` returns none exactly when there's no such position.
 - The checkers return none exactly when the samples pass, and what they return really does break its law.
 
-The counts are of the three helpers through which the tree calls your algebra. The proofs are checked with Int as the summary and update types, and with unknown functions that are taken to return. They say nothing about a function that panics, as `+` does when it overflows. A claim in your program that relies on them is proved again for your functions, and is refused if those could panic.
+The proofs are checked with Int as the summary and update types, and with unknown functions that are taken to return. They say nothing about a function that panics, as `+` does when it overflows. A claim in your program that relies on them is proved again for your functions, and is refused if those could panic.
 
 ## What's only tested
-- Other types, by comparing the tree with a plain array: lists of words under generated steps, and a million sums.
-- That a search calls its test at most 4h + 1 times, and that the tree never applies an update to an identity of its own.
+A claim in your program can't rely on any of these.
+- **That `get`, `fold`, `update` and the searches give a plain array's answers,** for functions that obey the laws. The tests compare the two on lists of words and on hashes of up to 8,193 items under generated steps, and on a million sums.
+- That a tree stays valid (`is_valid`), and that a search's answer is inside its range.
+- The table's counts, which are of the three helpers through which the tree calls your algebra.
+- That a search calls its test at most 5h + 15 times, and that the tree never applies an update to an identity of its own.
 - Which counterexample comes first, and the wording of messages.
 
 The tree's own indexes and arithmetic are checked at run time where they aren't proved.

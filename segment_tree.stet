@@ -142,7 +142,7 @@ pub spec fn SegmentTree.items(self) -> [Summary] {
   List.filled_by(@leaves.size, index => @item_below(@levels.size, index))
 }
 
-// The fold of a range of that array. The claims only ask about valid ranges.
+// The fold of a range of that array, or the identity if the range is invalid.
 pub spec fn SegmentTree.plain_fold(self, from: Int, to: Int) -> Summary {
   @algebra.plain_fold(if 0 <= from <= to <= @items().size { @items()[from..to] } else { [] })
 }
