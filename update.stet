@@ -17,25 +17,15 @@ fn update_items<S: Owned + Copy, U: Owned + Copy>(
 ) -> S {
   for edit item in items[from..to] { item = algebra.call_apply(update, item) }
 
-  var first = block_of(from), last = block_of(to - 1)
-  for block in first..last {
-    levels[0][parent(block)].summaries[slot(block)] = fold_block(algebra, items, block)
+  first = block_of(from)
+  last = block_of(to - 1)
+  left = if first < last { fold_block(algebra, items, first) } else { algebra.identity }
+  if first + 1 < last {
+    middle = first + 1
+    levels[0][parent(middle)].summaries[slot(middle)] = fold_block(algebra, items, middle)
   }
 
-  // The range is in at most two groups of each level.
-  var summary = fold_block(algebra, items, last)
-  for depth in 0..levels.size {
-    edit group = levels[depth][parent(last)]
-    group.summaries[slot(last)] = summary
-    summary = summarize(algebra, edit group)
-    (first, last) = (parent(first), parent(last))
-    if first != last {
-      other = summarize(algebra, edit levels[depth][first])
-      levels[depth + 1][parent(first)].summaries[slot(first)] = other
-    }
-  }
-
-  summary
+  carry_up(algebra, edit levels, first, last, left, fold_block(algebra, items, last))
 }
 
 // Updates every item by changing only the top group.
@@ -70,49 +60,61 @@ fn update_range<S: Owned + Copy, U: Owned + Copy>(
   prefetch_block(items, first)
   prefetch_block(items, last)
 
-  // `left` and `right` have been taken from the latest node on each path, and not yet pushed.
-  var left: U? = none, right: U? = none, fork = levels.size
-  while fork > 0 {
-    fork -= 1
-    a = ancestor(first, fork)
-    b = ancestor(last, fork)
-    edit group = levels[fork][parent(a)]
-    push_down(algebra, edit group, left)
-    left = group.pendings[slot(a)].take()
-    if a != b {
-      right = group.pendings[slot(b)].take()
-      update_children(algebra, edit group, slot(a) + 1, slot(b), update)
-      break
-    }
+  (left, right) = open_paths(algebra, edit levels, first, last, update)
+  left_block = if first < last {
+    update_block(algebra, edit items, first, left, from, to, update)
+  } else {
+    algebra.identity
   }
 
-  if first == last {
-    block = update_block(algebra, edit items, first, left, from, to, update)
-    return carry_up(algebra, edit levels, first, block)
-  }
-
-  for depth in reverse 0..fork {
-    a = ancestor(first, depth)
-    edit left_group = levels[depth][parent(a)]
-    push_down(algebra, edit left_group, left)
-    left = left_group.pendings[slot(a)].take()
-    update_children(algebra, edit left_group, slot(a) + 1, group_size, update)
-
-    b = ancestor(last, depth)
-    edit right_group = levels[depth][parent(b)]
-    push_down(algebra, edit right_group, right)
-    right = right_group.pendings[slot(b)].take()
-    update_children(algebra, edit right_group, 0, slot(b), update)
-  }
-
-  left_block = update_block(algebra, edit items, first, left, from, to, update)
-  left_side = carry_up(algebra, edit levels[..fork], first, left_block)
   right_block = update_block(algebra, edit items, last, right, from, to, update)
-  right_side = carry_up(algebra, edit levels[..fork], last, right_block)
+  carry_up(algebra, edit levels, first, last, left_block, right_block)
+}
 
-  a = ancestor(first, fork)
-  levels[fork][parent(a)].summaries[slot(a)] = left_side
-  carry_up(algebra, edit levels[fork..], ancestor(last, fork), right_side)
+// Pushes every pending update off the paths to two blocks, and leaves the new one pending on the
+// nodes between the paths. Returns what the two blocks' items still have to get.
+inline fn open_paths<S: Owned + Copy, U: Owned + Copy>(
+  algebra: Algebra<S, U>,
+  edit levels: [Level<S, U>],
+  first: Int,
+  last: Int,
+  update: U,
+) -> (U?, U?) {
+  var left: U? = none, right: U? = none
+  for depth in reverse 0..levels.size {
+    a = ancestor(first, depth)
+    b = ancestor(last, depth)
+    open_level(algebra, edit levels[depth], a, b, edit left, edit right, update)
+  }
+
+  (left, right)
+}
+
+// Takes both paths down a level, to the nodes a and b. `left` and `right` have been taken from the
+// latest node on each path, and not yet pushed. Until the paths part, only `right` is used.
+inline fn open_level<S: Owned + Copy, U: Owned + Copy>(
+  algebra: Algebra<S, U>,
+  edit level: Level<S, U>,
+  a: Int,
+  b: Int,
+  edit left: U?,
+  edit right: U?,
+  update: U,
+) {
+  edit group = level[parent(b)]
+  push_down(algebra, edit group, right)
+  right = group.pendings[slot(b)].take()
+  if a == b { return }
+  if parent(a) == parent(b) {
+    left = group.pendings[slot(a)].take()
+    return update_children(algebra, edit group, slot(a) + 1, slot(b), update)
+  }
+
+  update_children(algebra, edit group, 0, slot(b), update)
+  edit left_group = level[parent(a)]
+  push_down(algebra, edit left_group, left)
+  left = left_group.pendings[slot(a)].take()
+  update_children(algebra, edit left_group, slot(a) + 1, group_size, update)
 }
 
 // Hands the update that was pending on a group to each of its children.
@@ -180,23 +182,47 @@ inline fn update_block<S: Owned + Copy, U: Owned + Copy>(
   fold_block(algebra, items, block)
 }
 
-// Stores a node's new summary in the first of these levels, and works out those above it. None of
-// them can have a pending update. Returns the highest one's summary.
+// Stores two blocks' new summaries, and works out those above them, none of which can have a
+// pending update. Returns the highest one. Once the paths have met, only `right` is used.
 inline fn carry_up<S: Owned + Copy, U: Owned + Copy>(
   algebra: Algebra<S, U>,
   edit levels: [Level<S, U>],
-  index: Int,
-  take changed: S,
+  first: Int,
+  last: Int,
+  take left_block: S,
+  take right_block: S,
 ) -> S {
-  var node = index, summary = changed
-  for edit level in levels {
-    edit group = level[parent(node)]
-    group.summaries[slot(node)] = summary
-    summary = summarize(algebra, edit group)
-    node = parent(node)
+  var a = first, b = last, left = left_block, right = right_block
+  for depth in 0..levels.size {
+    close_level(algebra, edit levels[depth], a, b, edit left, edit right)
+    (a, b) = (parent(a), parent(b))
   }
 
-  summary
+  right
+}
+
+// Stores the summaries of the nodes a and b, and replaces them with their parents'.
+inline fn close_level<S: Owned + Copy, U: Owned + Copy>(
+  algebra: Algebra<S, U>,
+  edit level: Level<S, U>,
+  a: Int,
+  b: Int,
+  edit left: S,
+  edit right: S,
+) {
+  // A swap needs no copy.
+  edit group = level[parent(b)]
+  swap(edit group.summaries[slot(b)], edit right)
+  if parent(a) == parent(b) {
+    if a != b { swap(edit group.summaries[slot(a)], edit left) }
+    right = summarize(algebra, edit group)
+    return
+  }
+
+  right = summarize(algebra, edit group)
+  edit left_group = level[parent(a)]
+  swap(edit left_group.summaries[slot(a)], edit left)
+  left = summarize(algebra, edit left_group)
 }
 
 // Works out a group's `befores`, and returns the fold of its children. Folding its spare ones too
