@@ -5,9 +5,13 @@ part of segment_tree
 
 // Folds `0..to`, which only needs one path.
 fn SegmentTree.fold_start(self, to: Int) -> Summary {
+  require 0 < to <= @leaves.size
+
   var node = block_of(to - 1)
   var folded = fold_run(@algebra, @leaves[node * block_size..to])
-  for level in @levels {
+  for depth, level in @levels {
+    invariant node == node_of(to - 1, depth)
+
     group = level[parent(node)]
     inside = with_pending(@algebra, group.pendings[slot(node)], folded)
     folded = @algebra.call_combine(group.befores[slot(node)], inside)
@@ -19,14 +23,20 @@ fn SegmentTree.fold_start(self, to: Int) -> Summary {
 
 // Follows the range's two ends up to the group where they meet.
 fn SegmentTree.fold_range(self, from: Int, to: Int) -> Summary {
+  require 0 <= from < to <= @leaves.size
+
   var first = block_of(from), last = block_of(to - 1), depth = 0
   if first == last {
-    return @seen_from_root(0, first, fold_run(@algebra, @leaves[from..to]))
+    return @seen_from_root(from, 0, fold_run(@algebra, @leaves[from..to]))
   }
 
   var left = fold_run(@algebra, @leaves[from..(first + 1) * block_size])
   var right = fold_run(@algebra, @leaves[last * block_size..to])
   loop {
+    invariant 0 <= depth < @levels.size
+    invariant first == node_of(from, depth) and last == node_of(to - 1, depth) and first < last
+    decreases @levels.size - depth
+
     left_group = @levels[depth][parent(first)]
     right_group = @levels[depth][parent(last)]
     left = with_pending(@algebra, left_group.pendings[slot(first)], left)
@@ -36,7 +46,7 @@ fn SegmentTree.fold_range(self, from: Int, to: Int) -> Summary {
         left = @algebra.call_combine(left, summary)
       }
 
-      return @seen_from_root(depth + 1, parent(first), @algebra.call_combine(left, right))
+      return @seen_from_root(from, depth + 1, @algebra.call_combine(left, right))
     }
 
     for summary in left_group.summaries[slot(first) + 1..] {
@@ -48,15 +58,20 @@ fn SegmentTree.fold_range(self, from: Int, to: Int) -> Summary {
   }
 }
 
-// Gives a summary from inside a node the updates that are pending at that node and above it.
+// Gives a summary from inside one of an item's ancestors the updates that are pending at that node
+// and above it.
 inline fn SegmentTree.seen_from_root(
   self,
-  depth: Int,
-  index: Int,
+  item: Size,
+  depth: Depth,
   take inside: Summary,
 ) -> Summary {
-  var node = index, summary = inside
-  for level in @levels[depth..] {
+  require item < @leaves.size, depth <= @levels.size
+
+  var node = ancestor(item, depth), summary = inside
+  for done, level in @levels[depth..] {
+    invariant node == node_of(item, depth + done)
+
     summary = with_pending(@algebra, level[parent(node)].pendings[slot(node)], summary)
     node = parent(node)
   }

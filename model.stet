@@ -2,17 +2,6 @@
 
 part of segment_tree
 
-// How many nodes there are at a depth.
-spec fn node_count(size: Int, depth: Int) -> Int {
-  decreases max(depth, 0)
-
-  if depth <= 0 {
-    size.ceil_div(block_size)
-  } else {
-    node_count(size, depth - 1).ceil_div(group_size)
-  }
-}
-
 // How many items a node has at a depth, unless it's the last one there.
 spec fn node_width(depth: Int) -> Int {
   decreases max(depth, 0)
@@ -21,30 +10,17 @@ spec fn node_width(depth: Int) -> Int {
   if depth <= 0 { block_size } else { group_size * node_width(depth - 1) }
 }
 
-// Whether there are just enough levels, groups and children for the items.
-spec fn SegmentTree.has_shape(self) -> Bool {
-  node_count(@leaves.size, @levels.size) <= 1 and every depth, level in @levels {
-    node_count(@leaves.size, depth) > 1
-      and level.size == node_count(@leaves.size, depth + 1)
-      and every index, group in level {
-        group.size == min(group_size, node_count(@leaves.size, depth) - index * group_size)
-      }
-  }
-}
-
 // Whether each summary is the fold of the items below it, and only a lazy tree has pending updates.
 spec fn SegmentTree.is_sound(self) -> Bool {
-  @has_shape()
-    and identical(@total, @algebra.plain_fold(@items()))
-    and every depth, level in @levels {
-      every index, group in level {
-        every k in 0..group_size {
-          identical(group.summaries[k], @fold_of_nodes(depth, index * group_size + k, 1))
-            and identical(group.befores[k], @fold_of_nodes(depth, index * group_size, k))
-            and (@is_lazy or group.pendings[k] is none)
-        }
+  identical(@total, @algebra.plain_fold(@items())) and every depth, level in @levels {
+    every index, group in level {
+      every k in 0..group_size {
+        identical(group.summaries[k], @fold_of_nodes(depth, index * group_size + k, 1))
+          and identical(group.befores[k], @fold_of_nodes(depth, index * group_size, k))
+          and (@is_lazy or group.pendings[k] is none)
       }
     }
+  }
 }
 
 // The fold of some adjacent nodes, with their own pending updates but not those above them.
@@ -70,4 +46,14 @@ spec fn SegmentTree.item_below(self, level_count: Int, index: Int) -> Summary {
   } else {
     item
   }
+}
+
+spec fn has_nothing_pending<S: Owned + Copy, U: Owned + Copy>(levels: [Level<S, U>]) -> Bool {
+  every level in levels {
+    every group in level { group.has_nothing_pending() }
+  }
+}
+
+spec fn Group.has_nothing_pending(self) -> Bool {
+  every pending in @pendings { pending is none }
 }

@@ -15,6 +15,11 @@ const block_size = 1 << block_bits
 const group_bits = 3
 const group_size = 1 << group_bits
 
+// Enough for the longest list.
+const max_levels = 18
+
+type Depth = Int where 0 <= it <= max_levels
+
 // A range of up to this many items is quicker to go through than to look up.
 const short_range = 2 * block_size
 
@@ -29,13 +34,19 @@ type Group<Summary: Owned + Copy, Update: Owned + Copy> {
   // Only a level's last group can be short of children. Its spare summaries are the identity, and
   // are never updated.
   size: u8,
-}
+} where size <= group_size
 
 type Level<Summary: Owned + Copy, Update: Owned + Copy> = List<Group<Summary, Update>>
 
 fn block_of(item: Int) -> Int { item >> block_bits }
 fn parent(node: Int) -> Int { node >> group_bits }
-fn ancestor(block: Int, depth: Int) -> Int { block >> (depth * group_bits) }
+
+fn ancestor(item: Int, depth: Depth) -> Int {
+  claim if item >= 0 { 0 <= result <= item }
+  claim result == node_of(item, depth) by { node_is_shift(item, depth) }
+
+  item >> (block_bits + depth * group_bits)
+}
 
 // A node's position in its parent.
 fn slot(node: Int) -> Int { node & (group_size - 1) }
@@ -45,22 +56,55 @@ fn build<S: Owned + Copy, U: Owned + Copy>(
   algebra: Algebra<S, U>,
   items: [S],
 ) -> (List<Level<S, U>>, S) {
+  claim has_shape(items.size, result.0) and has_nothing_pending(result.0)
+
   var levels = List<Level<S, U>>()
   if items.is_empty() { return (levels, algebra.identity) }
 
   var totals = List.filled_by(items.size.ceil_div(block_size), b => fold_block(algebra, items, b))
   while totals.size > 1 {
-    count = totals.size.ceil_div(group_size)
-    var level = List.filled(count, empty_group(algebra))
-    totals = List.filled_by(count, index => {
-      children = totals[index * group_size..].first_items(group_size)
-      fill_group(algebra, edit level[index], children)
-    })
+    invariant totals.size == node_of(items.size - 1, levels.size) + 1 and levels.size <= max_levels
+    invariant every depth, level in levels {
+      node_of(items.size - 1, depth) > 0 and has_nodes(level, node_of(items.size - 1, depth) + 1)
+    }
 
+    invariant has_nothing_pending(levels)
+    decreases totals.size
+
+    proof node_is_shift(items.size - 1, levels.size)
+    (level, parents) = build_level(algebra, totals)
     levels.push(level)
+    totals = parents
   }
 
   (levels, totals[0])
+}
+
+// Returns the groups for a level's nodes, and the fold of each group.
+fn build_level<S: Owned + Copy, U: Owned + Copy>(
+  algebra: Algebra<S, U>,
+  summaries: [S],
+) -> (Level<S, U>, List<S>) {
+  claim has_nodes(result.0, summaries.size)
+  claim result.0.size == summaries.size.ceil_div(group_size) and result.1.size == result.0.size
+  claim every group in result.0 { group.has_nothing_pending() }
+
+  count = summaries.size.ceil_div(group_size)
+  var level = List.filled(count, empty_group(algebra)), totals = List<S>()
+  totals.reserve(count)
+  for index in 0..count {
+    invariant level.size == count and totals.size == index
+    invariant every i in 0..index {
+      level[i].size == min(group_size, summaries.size - i * group_size)
+    }
+
+    invariant every group in level { group.has_nothing_pending() }
+
+    children = summaries[index * group_size..].first_items(group_size)
+    totals.push(fill_group(algebra, edit level[index], children))
+  }
+
+  (level, totals)
 }
 
 fn empty_group<S: Owned + Copy, U: Owned + Copy>(algebra: Algebra<S, U>) -> Group<S, U> {
@@ -74,6 +118,9 @@ fn fill_group<S: Owned + Copy, U: Owned + Copy>(
   edit group: Group<S, U>,
   children: [S],
 ) -> S {
+  require 0 < children.size <= group_size
+  claim group.size == children.size and identical(group.pendings, old group.pendings)
+
   group.size = u8(children.size)
   for k, child in children { group.summaries[k] = child }
 
@@ -87,13 +134,14 @@ fn fill_group<S: Owned + Copy, U: Owned + Copy>(
 }
 
 // Asks for every fourth item, which is each cache line if an item has up to 16 bytes.
-inline fn prefetch_block<S: Owned + Copy>(items: [S], block: Int) {
+inline fn prefetch_block<S: Owned + Copy>(items: [S], block: Size) {
   for k in 0..block_size by 4 { items.prefetch(block * block_size + k) }
   items.prefetch((block + 1) * block_size - 1)
 }
 
-// The run can't be empty.
 inline fn fold_run<S: Owned + Copy, U: Owned + Copy>(algebra: Algebra<S, U>, run: [S]) -> S {
+  require run.size > 0
+
   var folded = run[0]
   for summary in run[1..] { folded = algebra.call_combine(folded, summary) }
   folded
@@ -102,8 +150,10 @@ inline fn fold_run<S: Owned + Copy, U: Owned + Copy>(algebra: Algebra<S, U>, run
 inline fn fold_block<S: Owned + Copy, U: Owned + Copy>(
   algebra: Algebra<S, U>,
   items: [S],
-  block: Int,
+  block: Size,
 ) -> S {
+  require block * block_size < items.size
+
   start = block * block_size
   if start + block_size > items.size { return fold_run(algebra, items[start..]) }
 

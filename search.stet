@@ -7,11 +7,17 @@
 part of segment_tree
 
 inline fn SegmentTree.first_in_all(self, is_reached: fn(Summary) -> Bool) -> Int? {
+  proved require @leaves.size > 0
+  claim if result is some(found) { 0 <= found < @leaves.size }
+
   if not is_reached(@total) { return none }
   @first_inside(@levels.size, 0, none, @algebra.identity, is_reached)
 }
 
 inline fn SegmentTree.last_in_all(self, is_reached: fn(Summary) -> Bool) -> Int? {
+  proved require @leaves.size > 0
+  claim if result is some(found) { 0 <= found < @leaves.size }
+
   if not is_reached(@total) { return none }
   @last_inside(@levels.size, 0, none, @algebra.identity, is_reached)
 }
@@ -19,15 +25,18 @@ inline fn SegmentTree.last_in_all(self, is_reached: fn(Summary) -> Bool) -> Int?
 // Searches the part of a node that's in a range. They have to overlap.
 fn SegmentTree.first_in_range(
   self,
-  depth: Int,
-  index: Int,
+  depth: Depth,
+  index: Size,
   from: Int,
   to: Int,
   above: Update?,
   edit seen: Summary,
   is_reached: fn(Summary) -> Bool,
 ) -> Int? {
-  claim terminates
+  require 0 <= from < to <= @leaves.size, depth <= @levels.size
+  proved require node_of(from, depth) <= index <= node_of(to - 1, depth)
+  claim if result is some(found) { from <= found < to }
+  decreases depth
 
   if depth == 0 {
     start = index * block_size
@@ -50,7 +59,6 @@ fn SegmentTree.first_in_range(
     } else {
       below = under(@algebra, pending, above)
 
-      // allow(deep-input): each call is one level lower
       found = @first_in_range(depth - 1, child, from, to, below, edit seen, is_reached)
       if found is not none { return found }
     }
@@ -61,15 +69,18 @@ fn SegmentTree.first_in_range(
 
 fn SegmentTree.last_in_range(
   self,
-  depth: Int,
-  index: Int,
+  depth: Depth,
+  index: Size,
   from: Int,
   to: Int,
   above: Update?,
   edit seen: Summary,
   is_reached: fn(Summary) -> Bool,
 ) -> Int? {
-  claim terminates
+  require 0 <= from < to <= @leaves.size, depth <= @levels.size
+  proved require node_of(from, depth) <= index <= node_of(to - 1, depth)
+  claim if result is some(found) { from <= found < to }
+  decreases depth
 
   if depth == 0 {
     start = index * block_size
@@ -92,7 +103,6 @@ fn SegmentTree.last_in_range(
     } else {
       below = under(@algebra, pending, above)
 
-      // allow(deep-input): each call is one level lower
       found = @last_in_range(depth - 1, child, from, to, below, edit seen, is_reached)
       if found is not none { return found }
     }
@@ -105,15 +115,23 @@ fn SegmentTree.last_in_range(
 // does, the last one must.
 fn SegmentTree.first_inside(
   self,
-  depth: Int,
-  index: Int,
+  depth: Depth,
+  index: Size,
   take pending: Update?,
   take skipped: Summary,
   is_reached: fn(Summary) -> Bool,
 ) -> Int {
+  require depth <= @levels.size
+  proved require index <= node_of(@leaves.size - 1, depth)
+  claim 0 <= result < @leaves.size and node_of(result, depth) == index
+
   var node = index, above = pending, seen = skipped
-  for level in reverse @levels[..depth] {
-    group = level[node]
+  for below in reverse 0..depth {
+    invariant 0 <= node <= node_of(@leaves.size - 1, below)
+    invariant start_of(index, depth) <= start_of(node, below)
+    invariant start_of(node + 1, below) <= start_of(index + 1, depth)
+
+    group = @levels[below][node]
     k = first_child(@algebra, group, above, edit seen, is_reached)
     above = under(@algebra, group.pendings[k], above)
     node = node * group_size + k
@@ -126,15 +144,23 @@ fn SegmentTree.first_inside(
 
 fn SegmentTree.last_inside(
   self,
-  depth: Int,
-  index: Int,
+  depth: Depth,
+  index: Size,
   take pending: Update?,
   take skipped: Summary,
   is_reached: fn(Summary) -> Bool,
 ) -> Int {
+  require depth <= @levels.size
+  proved require index <= node_of(@leaves.size - 1, depth)
+  claim 0 <= result < @leaves.size and node_of(result, depth) == index
+
   var node = index, above = pending, seen = skipped
-  for level in reverse @levels[..depth] {
-    group = level[node]
+  for below in reverse 0..depth {
+    invariant 0 <= node <= node_of(@leaves.size - 1, below)
+    invariant start_of(index, depth) <= start_of(node, below)
+    invariant start_of(node + 1, below) <= start_of(index + 1, depth)
+
+    group = @levels[below][node]
     k = last_child(@algebra, group, above, edit seen, is_reached)
     above = under(@algebra, group.pendings[k], above)
     node = node * group_size + k
@@ -155,6 +181,9 @@ inline fn first_child<S: Owned + Copy, U: Owned + Copy>(
   edit seen: S,
   is_reached: fn(S) -> Bool,
 ) -> Int {
+  proved require group.size > 0
+  claim 0 <= result < group.size
+
   var k = 0
   if above is some(update) {
     for j in 1..group.size {
@@ -184,6 +213,9 @@ inline fn last_child<S: Owned + Copy, U: Owned + Copy>(
   edit seen: S,
   is_reached: fn(S) -> Bool,
 ) -> Int {
+  proved require group.size > 0
+  claim 0 <= result < group.size
+
   var k = Int(group.size) - 1, afters = [seen; group_size]
   for j in reverse 1..group.size {
     seen = algebra.call_combine(with_pending(algebra, above, group.summaries[j]), seen)
@@ -203,6 +235,9 @@ inline fn SegmentTree.scan_forward(
   edit seen: Summary,
   is_reached: fn(Summary) -> Bool,
 ) -> Int? {
+  proved require 0 <= from <= to <= @leaves.size
+  claim if result is some(found) { from <= found < to }
+
   for k, item in @leaves[from..to] {
     seen = @algebra.call_combine(seen, with_pending(@algebra, above, item))
     if is_reached(seen) { return from + k }
@@ -219,6 +254,9 @@ inline fn SegmentTree.scan_backward(
   edit seen: Summary,
   is_reached: fn(Summary) -> Bool,
 ) -> Int? {
+  proved require 0 <= from <= to <= @leaves.size
+  claim if result is some(found) { from <= found < to }
+
   for k, item in reverse @leaves[from..to] {
     seen = @algebra.call_combine(with_pending(@algebra, above, item), seen)
     if is_reached(seen) { return from + k }
@@ -228,16 +266,17 @@ inline fn SegmentTree.scan_backward(
 }
 
 // Returns the first of a group's children that overlaps a range, and the last.
-fn children_in_range(depth: Int, index: Int, from: Int, to: Int) -> (Int, Int) {
-  first = max(index * group_size, ancestor(block_of(from), depth - 1))
-  last = min((index + 1) * group_size - 1, ancestor(block_of(to - 1), depth - 1))
+inline fn children_in_range(depth: Depth, index: Size, from: Size, to: Size) -> (Int, Int) {
+  require depth > 0
+
+  first = max(index * group_size, ancestor(from, depth - 1))
+  last = min((index + 1) * group_size - 1, ancestor(to - 1, depth - 1))
   (first, last)
 }
 
 // Whether all of a node's items are in a range.
-fn SegmentTree.is_covered(self, depth: Int, index: Int, from: Int, to: Int) -> Bool {
-  width = block_size << (depth * group_bits)
-  from <= index * width and min((index + 1) * width, @leaves.size) <= to
+fn SegmentTree.is_covered(self, depth: Depth, index: Int, from: Size, to: Size) -> Bool {
+  ancestor(from - 1, depth) < index and (index < ancestor(to, depth) or to == @leaves.size)
 }
 
 // A node's own pending update is earlier than those above it.

@@ -5,7 +5,7 @@
 
 pub module
 
-part algebra, checker, fold, model, nodes, search, update
+part algebra, checker, fold, model, nodes, search, shape, update
 
 // Each item is a Summary of just itself.
 pub type SegmentTree<Summary: Owned + Copy, Update: Owned + Copy> {
@@ -17,7 +17,8 @@ pub type SegmentTree<Summary: Owned + Copy, Update: Owned + Copy> {
   total: Summary,
   // Until an update of a long range sets this, nothing is pending and the leaves are the items.
   is_lazy: Bool = false,
-}
+} where levels.size <= max_levels
+  claim has_shape(@leaves.size, @levels)
 
 // A range is valid if 0 <= from <= to <= size.
 pub data InvalidRange { from: Int, to: Int, size: Int }
@@ -33,6 +34,7 @@ pub fn SegmentTree.new(
   take items: List<Summary>,
 ) -> SegmentTree<Summary, Update> {
   claim identical(result.items(), old items) and identical(result.algebra, old algebra)
+  claim never panics
   tested claim operations() <= old items.size
 
   (levels, total) = build(algebra, items)
@@ -49,15 +51,18 @@ pub fn SegmentTree.size(self) -> Int {
 // Returns the item at a position, or none if there is no such position.
 pub fn SegmentTree.get(self, index: Int) -> Summary? {
   claim (result is not none) == (0 <= index < @size())
-  tested claim if @has_shape() { operations() <= height(@size()) }
+  claim never panics
+  tested claim operations() <= height(@size())
 
-  @seen_from_root(0, block_of(index), try @leaves.get(index))
+  item = try @leaves.get(index)
+  @seen_from_root(index, 0, item)
 }
 
 // Combines the items of a range from left to right. An empty range gives the identity.
 pub fn SegmentTree.fold(self, from: Int, to: Int) -> Summary fails InvalidRange {
   claim succeeds == (0 <= from <= to <= @size())
-  tested claim if @has_shape() { operations() <= 4 * height(@size()) + 20 }
+  claim never panics
+  tested claim operations() <= 4 * height(@size()) + 20
 
   check_range(from, to, @size())
   if from == to { return @algebra.identity }
@@ -71,7 +76,8 @@ pub fn SegmentTree.update(edit self, from: Int, to: Int, update: Update) fails I
   claim succeeds == (0 <= from <= to <= old @size())
   claim if fails { identical(self, old self) }
   claim @size() == old @size() and identical(@algebra, old @algebra)
-  tested claim if (old self).has_shape() { operations() <= 25 * height(@size()) + 1 }
+  claim never panics
+  tested claim operations() <= 25 * height(@size()) + 1
 
   check_range(from, to, @size())
   if from == to { return }
@@ -93,8 +99,9 @@ pub fn SegmentTree.update(edit self, from: Int, to: Int, update: Update) fails I
 pub fn SegmentTree.find_first(self, from: Int, to: Int, is_reached: fn(Summary) -> Bool) -> Int?
     fails InvalidRange {
   claim succeeds == (0 <= from <= to <= @size())
-  tested claim if succeeds and result is some(index) { from <= index < to }
-  tested claim if @has_shape() { operations() <= 11 * height(@size()) + 22 } except [is_reached]
+  claim if succeeds and result is some(index) { from <= index < to }
+  claim never panics except ["deep recursion"]
+  tested claim operations() <= 11 * height(@size()) + 22 except [is_reached]
 
   check_range(from, to, @size())
   if from == to { return none }
@@ -110,8 +117,9 @@ pub fn SegmentTree.find_first(self, from: Int, to: Int, is_reached: fn(Summary) 
 pub fn SegmentTree.find_last(self, from: Int, to: Int, is_reached: fn(Summary) -> Bool) -> Int?
     fails InvalidRange {
   claim succeeds == (0 <= from <= to <= @size())
-  tested claim if succeeds and result is some(index) { from <= index < to }
-  tested claim if @has_shape() { operations() <= 11 * height(@size()) + 22 } except [is_reached]
+  claim if succeeds and result is some(index) { from <= index < to }
+  claim never panics except ["deep recursion"]
+  tested claim operations() <= 11 * height(@size()) + 22 except [is_reached]
 
   check_range(from, to, @size())
   if from == to { return none }
@@ -123,7 +131,7 @@ pub fn SegmentTree.find_last(self, from: Int, to: Int, is_reached: fn(Summary) -
 }
 
 // Whether it's right, and quickest, to work on a range's leaves directly.
-fn SegmentTree.can_scan(self, from: Int, to: Int) -> Bool {
+fn SegmentTree.can_scan(self, from: Size, to: Size) -> Bool {
   not @is_lazy and to - from <= short_range
 }
 

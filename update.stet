@@ -15,6 +15,10 @@ fn update_items<S: Owned + Copy, U: Owned + Copy>(
   to: Int,
   update: U,
 ) -> S {
+  require 0 <= from < to <= items.size, levels.size <= max_levels
+  proved require has_shape(items.size, levels)
+  claim items.size == old items.size and has_shape(items.size, levels)
+
   for edit item in items[from..to] { item = algebra.call_apply(update, item) }
 
   first = block_of(from)
@@ -25,7 +29,7 @@ fn update_items<S: Owned + Copy, U: Owned + Copy>(
     levels[0][parent(middle)].summaries[slot(middle)] = fold_block(algebra, items, middle)
   }
 
-  carry_up(algebra, edit levels, first, last, left, fold_block(algebra, items, last))
+  carry_up(algebra, items, edit levels, from, to, left, fold_block(algebra, items, last))
 }
 
 // Updates every item by changing only the top group.
@@ -48,6 +52,10 @@ fn update_range<S: Owned + Copy, U: Owned + Copy>(
   to: Int,
   update: U,
 ) -> S {
+  require 0 <= from < to <= items.size, levels.size <= max_levels
+  proved require has_shape(items.size, levels)
+  claim items.size == old items.size and has_shape(items.size, levels)
+
   first = block_of(from)
   last = block_of(to - 1)
 
@@ -60,7 +68,7 @@ fn update_range<S: Owned + Copy, U: Owned + Copy>(
   prefetch_block(items, first)
   prefetch_block(items, last)
 
-  (left, right) = open_paths(algebra, edit levels, first, last, update)
+  (left, right) = open_paths(algebra, items, edit levels, from, to, update)
   left_block = if first < last {
     update_block(algebra, edit items, first, left, from, to, update)
   } else {
@@ -68,22 +76,28 @@ fn update_range<S: Owned + Copy, U: Owned + Copy>(
   }
 
   right_block = update_block(algebra, edit items, last, right, from, to, update)
-  carry_up(algebra, edit levels, first, last, left_block, right_block)
+  carry_up(algebra, items, edit levels, from, to, left_block, right_block)
 }
 
 // Pushes every pending update off the paths to two blocks, and leaves the new one pending on the
 // nodes between the paths. Returns what the two blocks' items still have to get.
 inline fn open_paths<S: Owned + Copy, U: Owned + Copy>(
   algebra: Algebra<S, U>,
+  _items: [S],
   edit levels: [Level<S, U>],
-  first: Int,
-  last: Int,
+  from: Int,
+  to: Int,
   update: U,
 ) -> (U?, U?) {
+  proved require has_shape(_items.size, levels), 0 <= from < to <= _items.size
+  claim has_shape(_items.size, levels)
+
   var left: U? = none, right: U? = none
   for depth in reverse 0..levels.size {
-    a = ancestor(first, depth)
-    b = ancestor(last, depth)
+    invariant has_shape(_items.size, levels)
+
+    a = ancestor(from, depth)
+    b = ancestor(to - 1, depth)
     open_level(algebra, edit levels[depth], a, b, edit left, edit right, update)
   }
 
@@ -101,6 +115,10 @@ inline fn open_level<S: Owned + Copy, U: Owned + Copy>(
   edit right: U?,
   update: U,
 ) {
+  proved require 0 <= a <= b < level.size * group_size
+  claim level.size == old level.size
+    and every index, each in level { each.size == (old level)[index].size }
+
   edit group = level[parent(b)]
   push_down(algebra, edit group, right)
   right = group.pendings[slot(b)].take()
@@ -146,6 +164,8 @@ inline fn update_children<S: Owned + Copy, U: Owned + Copy>(
   to: Int,
   update: U,
 ) {
+  require 0 <= from, to <= group_size
+
   for k in from..to {
     group.summaries[k] = algebra.call_apply(update, group.summaries[k])
     group.pendings[k] = followed_by(algebra, group.pendings[k], update)
@@ -163,6 +183,8 @@ inline fn update_block<S: Owned + Copy, U: Owned + Copy>(
   to: Int,
   update: U,
 ) -> S {
+  require 0 <= from < to <= items.size, block_of(from) <= block <= block_of(to - 1)
+
   start = block * block_size
   end = min(start + block_size, items.size)
   if pending is some(earlier) {
@@ -186,14 +208,21 @@ inline fn update_block<S: Owned + Copy, U: Owned + Copy>(
 // pending update. Returns the highest one. Once the paths have met, only `right` is used.
 inline fn carry_up<S: Owned + Copy, U: Owned + Copy>(
   algebra: Algebra<S, U>,
+  _items: [S],
   edit levels: [Level<S, U>],
-  first: Int,
-  last: Int,
+  from: Int,
+  to: Int,
   take left_block: S,
   take right_block: S,
 ) -> S {
-  var a = first, b = last, left = left_block, right = right_block
+  proved require has_shape(_items.size, levels), 0 <= from < to <= _items.size
+  claim has_shape(_items.size, levels)
+
+  var a = block_of(from), b = block_of(to - 1), left = left_block, right = right_block
   for depth in 0..levels.size {
+    invariant has_shape(_items.size, levels)
+    invariant a == node_of(from, depth) and b == node_of(to - 1, depth)
+
     close_level(algebra, edit levels[depth], a, b, edit left, edit right)
     (a, b) = (parent(a), parent(b))
   }
@@ -210,6 +239,10 @@ inline fn close_level<S: Owned + Copy, U: Owned + Copy>(
   edit left: S,
   edit right: S,
 ) {
+  proved require 0 <= a <= b < level.size * group_size
+  claim level.size == old level.size
+    and every index, each in level { each.size == (old level)[index].size }
+
   // A swap needs no copy.
   edit group = level[parent(b)]
   swap(edit group.summaries[slot(b)], edit right)
