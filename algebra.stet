@@ -24,6 +24,11 @@ fn Algebra.call_combine(self, left: Summary, right: Summary) -> Summary { @combi
 fn Algebra.call_compose(self, earlier: Update, later: Update) -> Update { @compose(earlier, later) }
 fn Algebra.call_apply(self, update: Update, summary: Summary) -> Summary { @apply(update, summary) }
 
+// And a search calls its test only through this.
+inline fn call_test<S: Owned + Copy>(is_reached: fn(S) -> Bool, folded: S) -> Bool {
+  is_reached(folded)
+}
+
 // The rest of this file defines the words that the claims use. None of it is compiled.
 
 // Whether the laws hold of all values.
@@ -91,6 +96,9 @@ pub spec fn Algebra.is_plain_update(
 spec fn operations() -> Int {
   Algebra.call_combine.calls.size + Algebra.call_compose.calls.size + Algebra.call_apply.calls.size
 }
+
+// How many times it has called a search's test.
+spec fn tests() -> Int { call_test.calls.size }
 
 // The logarithm to base 2, rounded up, which is the height of a tree of that many items.
 pub spec fn height(size: Int) -> Int {

@@ -57,11 +57,12 @@ fn build<S: Owned + Copy, U: Owned + Copy>(
   items: [S],
 ) -> (List<Level<S, U>>, S) {
   claim has_shape(items.size, result.0) and has_nothing_pending(result.0)
+  claim operations() <= items.size
 
   var levels = List<Level<S, U>>()
   if items.is_empty() { return (levels, algebra.identity) }
 
-  var totals = List.filled_by(items.size.ceil_div(block_size), b => fold_block(algebra, items, b))
+  var totals = fold_blocks(algebra, items)
   while totals.size > 1 {
     invariant totals.size == node_of(items.size - 1, levels.size) + 1 and levels.size <= max_levels
     invariant every depth, level in levels {
@@ -69,6 +70,7 @@ fn build<S: Owned + Copy, U: Owned + Copy>(
     }
 
     invariant has_nothing_pending(levels)
+    invariant operations() <= items.size - totals.size
     decreases totals.size
 
     proof node_is_shift(items.size - 1, levels.size)
@@ -80,6 +82,23 @@ fn build<S: Owned + Copy, U: Owned + Copy>(
   (levels, totals[0])
 }
 
+fn fold_blocks<S: Owned + Copy, U: Owned + Copy>(algebra: Algebra<S, U>, items: [S]) -> List<S> {
+  claim result.size == items.size.ceil_div(block_size)
+  claim operations() <= items.size - result.size
+
+  count = items.size.ceil_div(block_size)
+  var totals = List<S>()
+  totals.reserve(count)
+  for block in 0..count {
+    invariant totals.size == block
+    invariant operations() <= min(block * block_size, items.size) - block
+
+    totals.push(fold_block(algebra, items, block))
+  }
+
+  totals
+}
+
 // Returns the groups for a level's nodes, and the fold of each group.
 fn build_level<S: Owned + Copy, U: Owned + Copy>(
   algebra: Algebra<S, U>,
@@ -88,6 +107,7 @@ fn build_level<S: Owned + Copy, U: Owned + Copy>(
   claim has_nodes(result.0, summaries.size)
   claim result.0.size == summaries.size.ceil_div(group_size) and result.1.size == result.0.size
   claim every group in result.0 { group.has_nothing_pending() }
+  claim operations() <= summaries.size - result.1.size
 
   count = summaries.size.ceil_div(group_size)
   var level = List.filled(count, empty_group(algebra)), totals = List<S>()
@@ -99,6 +119,7 @@ fn build_level<S: Owned + Copy, U: Owned + Copy>(
     }
 
     invariant every group in level { group.has_nothing_pending() }
+    invariant operations() <= min(index * group_size, summaries.size) - index
 
     children = summaries[index * group_size..].first_items(group_size)
     totals.push(fill_group(algebra, edit level[index], children))
@@ -120,6 +141,7 @@ fn fill_group<S: Owned + Copy, U: Owned + Copy>(
 ) -> S {
   require 0 < children.size <= group_size
   claim group.size == children.size and identical(group.pendings, old group.pendings)
+  claim operations() < children.size
 
   group.size = u8(children.size)
   for k, child in children { group.summaries[k] = child }
@@ -141,9 +163,20 @@ inline fn prefetch_block<S: Owned + Copy>(items: [S], block: Size) {
 
 inline fn fold_run<S: Owned + Copy, U: Owned + Copy>(algebra: Algebra<S, U>, run: [S]) -> S {
   require run.size > 0
+  claim operations() < run.size
 
-  var folded = run[0]
-  for summary in run[1..] { folded = algebra.call_combine(folded, summary) }
+  extended_by(algebra, run[0], run[1..])
+}
+
+inline fn extended_by<S: Owned + Copy, U: Owned + Copy>(
+  algebra: Algebra<S, U>,
+  take start: S,
+  run: [S],
+) -> S {
+  claim operations() <= run.size
+
+  var folded = start
+  for summary in run { folded = algebra.call_combine(folded, summary) }
   folded
 }
 
@@ -153,6 +186,7 @@ inline fn fold_block<S: Owned + Copy, U: Owned + Copy>(
   block: Size,
 ) -> S {
   require block * block_size < items.size
+  claim operations() < min(block_size, items.size - block * block_size)
 
   start = block * block_size
   if start + block_size > items.size { return fold_run(algebra, items[start..]) }

@@ -10,7 +10,7 @@ inline fn SegmentTree.first_in_all(self, is_reached: fn(Summary) -> Bool) -> Int
   proved require @leaves.size > 0
   claim if result is some(found) { 0 <= found < @leaves.size }
 
-  if not is_reached(@total) { return none }
+  if not call_test(is_reached, @total) { return none }
   @first_inside(@levels.size, 0, none, @algebra.identity, is_reached)
 }
 
@@ -18,7 +18,7 @@ inline fn SegmentTree.last_in_all(self, is_reached: fn(Summary) -> Bool) -> Int?
   proved require @leaves.size > 0
   claim if result is some(found) { 0 <= found < @leaves.size }
 
-  if not is_reached(@total) { return none }
+  if not call_test(is_reached, @total) { return none }
   @last_inside(@levels.size, 0, none, @algebra.identity, is_reached)
 }
 
@@ -33,9 +33,23 @@ fn SegmentTree.first_in_range(
   edit seen: Summary,
   is_reached: fn(Summary) -> Bool,
 ) -> Int? {
+  spec cuts_near = cuts_start(index, depth, from)
+  spec cuts_far = @cuts_end(index, depth, to)
+
   require 0 <= from < to <= @leaves.size, depth <= @levels.size
   proved require node_of(from, depth) <= index <= node_of(to - 1, depth)
   claim if result is some(found) { from <= found < to }
+  claim is_cheap_search(
+    operations(),
+    tests(),
+    depth,
+    cuts_near,
+    cuts_far or result is not none,
+  ) except [is_reached]
+  claim if depth == 0 and above is none {
+    operations() <= to - from and tests() <= to - from
+  } except [is_reached]
+
   decreases depth
 
   if depth == 0 {
@@ -47,11 +61,16 @@ fn SegmentTree.first_in_range(
   group = @levels[depth - 1][index]
   (first, last) = children_in_range(depth, index, from, to)
   for child in first..=last {
+    spec done = child - first
+
+    invariant operations() <= 2 * done + if cuts_near and done > 0 { 15 * depth + 14 } else { 0 }
+    invariant tests() <= done + if cuts_near and done > 0 { 7 * depth + 8 } else { 0 }
+
     pending = group.pendings[slot(child)]
     if @is_covered(depth - 1, child, from, to) {
       summary = with_pending(@algebra, above, group.summaries[slot(child)])
       extended = @algebra.call_combine(seen, summary)
-      if is_reached(extended) {
+      if call_test(is_reached, extended) {
         return @first_inside(depth - 1, child, under(@algebra, pending, above), seen, is_reached)
       }
 
@@ -77,9 +96,23 @@ fn SegmentTree.last_in_range(
   edit seen: Summary,
   is_reached: fn(Summary) -> Bool,
 ) -> Int? {
+  spec cuts_near = @cuts_end(index, depth, to)
+  spec cuts_far = cuts_start(index, depth, from)
+
   require 0 <= from < to <= @leaves.size, depth <= @levels.size
   proved require node_of(from, depth) <= index <= node_of(to - 1, depth)
   claim if result is some(found) { from <= found < to }
+  claim is_cheap_search(
+    operations(),
+    tests(),
+    depth,
+    cuts_near,
+    cuts_far or result is not none,
+  ) except [is_reached]
+  claim if depth == 0 and above is none {
+    operations() <= to - from and tests() <= to - from
+  } except [is_reached]
+
   decreases depth
 
   if depth == 0 {
@@ -91,11 +124,16 @@ fn SegmentTree.last_in_range(
   group = @levels[depth - 1][index]
   (first, last) = children_in_range(depth, index, from, to)
   for child in reverse first..=last {
+    spec done = last - child
+
+    invariant operations() <= 2 * done + if cuts_near and done > 0 { 15 * depth + 14 } else { 0 }
+    invariant tests() <= done + if cuts_near and done > 0 { 7 * depth + 8 } else { 0 }
+
     pending = group.pendings[slot(child)]
     if @is_covered(depth - 1, child, from, to) {
       summary = with_pending(@algebra, above, group.summaries[slot(child)])
       extended = @algebra.call_combine(summary, seen)
-      if is_reached(extended) {
+      if call_test(is_reached, extended) {
         return @last_inside(depth - 1, child, under(@algebra, pending, above), seen, is_reached)
       }
 
@@ -124,12 +162,19 @@ fn SegmentTree.first_inside(
   require depth <= @levels.size
   proved require index <= node_of(@leaves.size - 1, depth)
   claim 0 <= result < @leaves.size and node_of(result, depth) == index
+  claim operations() <= 17 * depth + 30 except [is_reached]
+  claim tests() <= 7 * depth + 15 except [is_reached]
+  claim if depth == 0 and old pending is none {
+    operations() < @leaves.size and tests() < @leaves.size
+  } except [is_reached]
 
   var node = index, above = pending, seen = skipped
   for below in reverse 0..depth {
     invariant 0 <= node <= node_of(@leaves.size - 1, below)
     invariant start_of(index, depth) <= start_of(node, below)
     invariant start_of(node + 1, below) <= start_of(index + 1, depth)
+    invariant operations() <= 17 * (depth - below) and tests() <= 7 * (depth - below)
+    invariant if depth == 0 { identical(above, old pending) }
 
     group = @levels[below][node]
     k = first_child(@algebra, group, above, edit seen, is_reached)
@@ -153,12 +198,19 @@ fn SegmentTree.last_inside(
   require depth <= @levels.size
   proved require index <= node_of(@leaves.size - 1, depth)
   claim 0 <= result < @leaves.size and node_of(result, depth) == index
+  claim operations() <= 17 * depth + 30 except [is_reached]
+  claim tests() <= 7 * depth + 15 except [is_reached]
+  claim if depth == 0 and old pending is none {
+    operations() < @leaves.size and tests() < @leaves.size
+  } except [is_reached]
 
   var node = index, above = pending, seen = skipped
   for below in reverse 0..depth {
     invariant 0 <= node <= node_of(@leaves.size - 1, below)
     invariant start_of(index, depth) <= start_of(node, below)
     invariant start_of(node + 1, below) <= start_of(index + 1, depth)
+    invariant operations() <= 17 * (depth - below) and tests() <= 7 * (depth - below)
+    invariant if depth == 0 { identical(above, old pending) }
 
     group = @levels[below][node]
     k = last_child(@algebra, group, above, edit seen, is_reached)
@@ -183,12 +235,16 @@ inline fn first_child<S: Owned + Copy, U: Owned + Copy>(
 ) -> Int {
   proved require group.size > 0
   claim 0 <= result < group.size
+  claim operations() <= 16 and tests() <= 7 except [is_reached]
 
   var k = 0
   if above is some(update) {
     for j in 1..group.size {
       k += Int(
-        not is_reached(algebra.call_combine(seen, algebra.call_apply(update, group.befores[j])))
+        not call_test(
+          is_reached,
+          algebra.call_combine(seen, algebra.call_apply(update, group.befores[j])),
+        )
       )
     }
 
@@ -197,7 +253,7 @@ inline fn first_child<S: Owned + Copy, U: Owned + Copy>(
     seen = [seen, extended][Int(k > 0)]
   } else {
     for j in 1..group.size {
-      k += Int(not is_reached(algebra.call_combine(seen, group.befores[j])))
+      k += Int(not call_test(is_reached, algebra.call_combine(seen, group.befores[j])))
     }
 
     seen = algebra.call_combine(seen, group.befores[k])
@@ -215,12 +271,13 @@ inline fn last_child<S: Owned + Copy, U: Owned + Copy>(
 ) -> Int {
   proved require group.size > 0
   claim 0 <= result < group.size
+  claim operations() <= 16 and tests() <= 7 except [is_reached]
 
   var k = Int(group.size) - 1, afters = [seen; group_size]
   for j in reverse 1..group.size {
     seen = algebra.call_combine(with_pending(algebra, above, group.summaries[j]), seen)
     afters[j - 1] = seen
-    k -= Int(not is_reached(seen))
+    k -= Int(not call_test(is_reached, seen))
   }
 
   seen = copy afters[k]
@@ -237,10 +294,14 @@ inline fn SegmentTree.scan_forward(
 ) -> Int? {
   proved require 0 <= from <= to <= @leaves.size
   claim if result is some(found) { from <= found < to }
+  claim operations() <= scan_cost(above, to - from) except [is_reached]
+  claim tests() <= to - from except [is_reached]
 
   for k, item in @leaves[from..to] {
+    invariant operations() <= scan_cost(above, k)
+
     seen = @algebra.call_combine(seen, with_pending(@algebra, above, item))
-    if is_reached(seen) { return from + k }
+    if call_test(is_reached, seen) { return from + k }
   }
 
   none
@@ -256,10 +317,14 @@ inline fn SegmentTree.scan_backward(
 ) -> Int? {
   proved require 0 <= from <= to <= @leaves.size
   claim if result is some(found) { from <= found < to }
+  claim operations() <= scan_cost(above, to - from) except [is_reached]
+  claim tests() <= to - from except [is_reached]
 
   for k, item in reverse @leaves[from..to] {
+    invariant operations() <= scan_cost(above, to - from - k)
+
     seen = @algebra.call_combine(with_pending(@algebra, above, item), seen)
-    if is_reached(seen) { return from + k }
+    if call_test(is_reached, seen) { return from + k }
   }
 
   none
@@ -286,4 +351,30 @@ inline fn under<S: Owned + Copy, U: Owned + Copy>(
   above: U?,
 ) -> U? {
   if above is some(later) { followed_by(algebra, own, later) } else { own }
+}
+
+// The rest of this file defines the words that the claims use. None of it is compiled.
+
+// Whether a node has items before a range's start.
+spec fn cuts_start(index: Int, depth: Int, from: Int) -> Bool { index <= node_of(from - 1, depth) }
+
+// Whether it has items past a range's end.
+spec fn SegmentTree.cuts_end(self, index: Int, depth: Int, to: Int) -> Bool {
+  node_of(to, depth) <= index and to < @leaves.size
+}
+
+spec fn scan_cost<U: Owned + Copy>(above: U?, count: Int) -> Int {
+  if above is none { count } else { 2 * count }
+}
+
+// Limits the calls that it takes to search a node. A search may climb from a place inside the node,
+// and may descend to its answer or to the range's other end. Only doing both takes two paths.
+spec fn is_cheap_search(calls: Int, tries: Int, depth: Int, climbs: Bool, descends: Bool) -> Bool {
+  if not climbs {
+    calls <= 17 * depth + 32 and tries <= 7 * depth + 16
+  } else if not descends {
+    calls <= 15 * depth + 30 and tries <= 7 * depth + 16
+  } else {
+    calls <= 32 * depth + 44 and tries <= 14 * depth + 25
+  }
 }

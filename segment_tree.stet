@@ -35,7 +35,7 @@ pub fn SegmentTree.new(
 ) -> SegmentTree<Summary, Update> {
   claim identical(result.items(), old items) and identical(result.algebra, old algebra)
   claim never panics
-  tested claim operations() <= old items.size
+  claim operations() <= old items.size
 
   (levels, total) = build(algebra, items)
   SegmentTree { algebra, leaves: items, levels, total }
@@ -52,8 +52,9 @@ pub fn SegmentTree.size(self) -> Int {
 pub fn SegmentTree.get(self, index: Int) -> Summary? {
   claim (result is not none) == (0 <= index < @size())
   claim never panics
-  tested claim operations() <= height(@size())
+  claim operations() <= height(@size())
 
+  proof levels_are_few(@leaves.size, @levels.size)
   item = try @leaves.get(index)
   @seen_from_root(index, 0, item)
 }
@@ -62,8 +63,9 @@ pub fn SegmentTree.get(self, index: Int) -> Summary? {
 pub fn SegmentTree.fold(self, from: Int, to: Int) -> Summary fails InvalidRange {
   claim succeeds == (0 <= from <= to <= @size())
   claim never panics
-  tested claim operations() <= 4 * height(@size()) + 20
+  claim operations() <= 4 * height(@size()) + 20
 
+  proof levels_are_few(@leaves.size, @levels.size)
   check_range(from, to, @size())
   if from == to { return @algebra.identity }
   if to - from == @size() { return @total }
@@ -77,8 +79,9 @@ pub fn SegmentTree.update(edit self, from: Int, to: Int, update: Update) fails I
   claim if fails { identical(self, old self) }
   claim @size() == old @size() and identical(@algebra, old @algebra)
   claim never panics
-  tested claim operations() <= 25 * height(@size()) + 1
+  claim operations() <= 25 * height(@size()) + 1
 
+  proof levels_are_few(@leaves.size, @levels.size)
   check_range(from, to, @size())
   if from == to { return }
   if @can_scan(from, to) {
@@ -101,8 +104,11 @@ pub fn SegmentTree.find_first(self, from: Int, to: Int, is_reached: fn(Summary) 
   claim succeeds == (0 <= from <= to <= @size())
   claim if succeeds and result is some(index) { from <= index < to }
   claim never panics except ["deep recursion"]
-  tested claim operations() <= 11 * height(@size()) + 22 except [is_reached]
+  claim if succeeds { operations() <= 11 * height(@size()) + 22 } except [is_reached]
+  claim if succeeds { tests() <= 5 * height(@size()) + 15 } except [is_reached]
+  claim if fails { operations() == 0 and tests() == 0 } except [is_reached]
 
+  proof levels_are_few(@leaves.size, @levels.size)
   check_range(from, to, @size())
   if from == to { return none }
   if to - from == @size() { return @first_in_all(is_reached) }
@@ -119,8 +125,11 @@ pub fn SegmentTree.find_last(self, from: Int, to: Int, is_reached: fn(Summary) -
   claim succeeds == (0 <= from <= to <= @size())
   claim if succeeds and result is some(index) { from <= index < to }
   claim never panics except ["deep recursion"]
-  tested claim operations() <= 11 * height(@size()) + 22 except [is_reached]
+  claim if succeeds { operations() <= 11 * height(@size()) + 22 } except [is_reached]
+  claim if succeeds { tests() <= 5 * height(@size()) + 15 } except [is_reached]
+  claim if fails { operations() == 0 and tests() == 0 } except [is_reached]
 
+  proof levels_are_few(@leaves.size, @levels.size)
   check_range(from, to, @size())
   if from == to { return none }
   if to - from == @size() { return @last_in_all(is_reached) }

@@ -15,9 +15,10 @@ fn update_items<S: Owned + Copy, U: Owned + Copy>(
   to: Int,
   update: U,
 ) -> S {
-  require 0 <= from < to <= items.size, levels.size <= max_levels
+  require 0 <= from < to <= items.size, to - from <= short_range, levels.size <= max_levels
   proved require has_shape(items.size, levels)
   claim items.size == old items.size and has_shape(items.size, levels)
+  claim operations() <= if levels.is_empty() { 2 * items.size - 1 } else { 14 * levels.size + 77 }
 
   for edit item in items[from..to] { item = algebra.call_apply(update, item) }
 
@@ -38,6 +39,8 @@ fn update_all<S: Owned + Copy, U: Owned + Copy>(
   edit top: Group<S, U>,
   update: U,
 ) -> S {
+  claim operations() <= 23
+
   update_children(algebra, edit top, 0, top.size, update)
   summarize(algebra, edit top)
 }
@@ -55,6 +58,7 @@ fn update_range<S: Owned + Copy, U: Owned + Copy>(
   require 0 <= from < to <= items.size, levels.size <= max_levels
   proved require has_shape(items.size, levels)
   claim items.size == old items.size and has_shape(items.size, levels)
+  claim operations() <= if levels.is_empty() { 2 * items.size - 1 } else { 74 * levels.size + 34 }
 
   first = block_of(from)
   last = block_of(to - 1)
@@ -91,10 +95,14 @@ inline fn open_paths<S: Owned + Copy, U: Owned + Copy>(
 ) -> (U?, U?) {
   proved require has_shape(_items.size, levels), 0 <= from < to <= _items.size
   claim has_shape(_items.size, levels)
+  claim operations() <= max(60 * levels.size - 32, 0)
+  claim if levels.is_empty() { result.1 is none }
 
   var left: U? = none, right: U? = none
   for depth in reverse 0..levels.size {
     invariant has_shape(_items.size, levels)
+    invariant if levels.is_empty() { right is none }
+    invariant operations() <= max(60 * (levels.size - depth) - 32, 0)
 
     a = ancestor(from, depth)
     b = ancestor(to - 1, depth)
@@ -118,6 +126,7 @@ inline fn open_level<S: Owned + Copy, U: Owned + Copy>(
   proved require 0 <= a <= b < level.size * group_size
   claim level.size == old level.size
     and every index, each in level { each.size == (old level)[index].size }
+  claim operations() <= if parent(a) == parent(b) { 28 } else { 60 }
 
   edit group = level[parent(b)]
   push_down(algebra, edit group, right)
@@ -141,6 +150,8 @@ inline fn push_down<S: Owned + Copy, U: Owned + Copy>(
   edit group: Group<S, U>,
   pending: U?,
 ) {
+  claim operations() <= 2 * group_size
+
   update = pending else return
   if group.size < group_size {
     return update_children(algebra, edit group, 0, group.size, update)
@@ -165,6 +176,7 @@ inline fn update_children<S: Owned + Copy, U: Owned + Copy>(
   update: U,
 ) {
   require 0 <= from, to <= group_size
+  claim operations() <= 2 * max(to - from, 0)
 
   for k in from..to {
     group.summaries[k] = algebra.call_apply(update, group.summaries[k])
@@ -184,6 +196,7 @@ inline fn update_block<S: Owned + Copy, U: Owned + Copy>(
   update: U,
 ) -> S {
   require 0 <= from < to <= items.size, block_of(from) <= block <= block_of(to - 1)
+  claim operations() <= 2 * min(block_size, items.size) + if pending is none { -1 } else { 1 }
 
   start = block * block_size
   end = min(start + block_size, items.size)
@@ -192,6 +205,8 @@ inline fn update_block<S: Owned + Copy, U: Owned + Copy>(
     choices = [earlier, algebra.call_compose(earlier, update)]
     var folded = algebra.identity
     for index in start..end {
+      invariant operations() <= 2 * (index - start) + 1
+
       is_in_range = (from <= index) & (index < to)
       items[index] = algebra.call_apply(choices[Int(is_in_range)], items[index])
       folded = algebra.call_combine(folded, items[index])
@@ -217,11 +232,13 @@ inline fn carry_up<S: Owned + Copy, U: Owned + Copy>(
 ) -> S {
   proved require has_shape(_items.size, levels), 0 <= from < to <= _items.size
   claim has_shape(_items.size, levels)
+  claim operations() <= 14 * levels.size
 
   var a = block_of(from), b = block_of(to - 1), left = left_block, right = right_block
   for depth in 0..levels.size {
     invariant has_shape(_items.size, levels)
     invariant a == node_of(from, depth) and b == node_of(to - 1, depth)
+    invariant operations() <= 14 * depth
 
     close_level(algebra, edit levels[depth], a, b, edit left, edit right)
     (a, b) = (parent(a), parent(b))
@@ -242,6 +259,7 @@ inline fn close_level<S: Owned + Copy, U: Owned + Copy>(
   proved require 0 <= a <= b < level.size * group_size
   claim level.size == old level.size
     and every index, each in level { each.size == (old level)[index].size }
+  claim operations() <= 14
 
   // A swap needs no copy.
   edit group = level[parent(b)]
@@ -264,6 +282,8 @@ inline fn summarize<S: Owned + Copy, U: Owned + Copy>(
   algebra: Algebra<S, U>,
   edit group: Group<S, U>,
 ) -> S {
+  claim operations() < group_size
+
   var folded = group.summaries[0]
   for k in 1..group_size {
     group.befores[k] = folded
