@@ -1,4 +1,4 @@
-// Runs the `tested` claims, which count only the calls that are made from this file.
+// Tests that look inside the tree. A `tested` claim counts only the calls that are made from here.
 import random
 
 data Sum { total: Int, count: Int }
@@ -95,4 +95,23 @@ test "the costliest calls keep to their limits" {
 
   tree.update(from, to, Change { replaces: true, amount: 1 })
   expect tree.fold(from, to).total == to - from
+}
+
+// The limits count the calls of three helpers, and this compares that with the calls that arrive.
+fn use_each_method(edit tree: Sums, from: Int, to: Int) {
+  tested claim operations() == add.calls.size + then.calls.size + changed.calls.size
+
+  _ = SegmentTree.new(sums(), numbers(tree.size()))
+  _ = tree.get(from)
+  _ = tree.fold(from, to)
+  _ = tree.find_first(from, to, sum => sum.count > (to - from) / 2)
+  _ = tree.find_last(from, to, sum => sum.count > (to - from) / 2)
+  tree.update(from, to, Change { replaces: true, amount: 1 })
+}
+
+test "every call of the algebra is counted" {
+  size = 150
+  (from, to) = each((0, size), (0, 140), (3, 9), (10, 40), (20, 100), (1, size - 1))
+  var tree = if each(true, false) { layered(size) } else { SegmentTree.new(sums(), numbers(size)) }
+  use_each_method(edit tree, from, to)
 }
