@@ -1,50 +1,109 @@
 // What the layout stands for, in the words that the claims use. None of it is compiled.
+//
+// The root counts as node 0 at depth `levels.size`. It has no pending update.
 
 part of segment_tree
 
-// How many items a node has at a depth, unless it's the last one there.
-spec fn node_width(depth: Int) -> Int {
-  decreases max(depth, 0)
-  claim result > 0
-
-  if depth <= 0 { block_size } else { group_size * node_width(depth - 1) }
+// A summary after an update, if there is one.
+spec fn Algebra.updated(self, update: Update?, summary: Summary) -> Summary {
+  match update {
+    some(it) => @apply(it, summary)
+    none => summary
+  }
 }
 
-// Whether each summary is the fold of the items below it, and only a lazy tree has pending updates.
+// Two updates as one, though either may be missing.
+spec fn Algebra.in_turn(self, earlier: Update?, later: Update?) -> Update? {
+  first = earlier else return later
+  second = later else return earlier
+  some(@compose(first, second))
+}
+
+// All that's pending at a node and above it, which the nodes and items below it have yet to get.
+spec fn Algebra.owed(self, levels: [Level<Summary, Update>], node: Int, depth: Int) -> Update? {
+  decreases max(levels.size - depth, 0)
+
+  level = levels.get(depth) else return none
+  group = level.get(node >> group_bits) else return none
+  @in_turn(group.pendings[node & (group_size - 1)], @owed(levels, node >> group_bits, depth + 1))
+}
+
+// For each node at a depth, the fold of what's stored directly below it.
+spec fn Algebra.contents(
+  self,
+  leaves: [Summary],
+  levels: [Level<Summary, Update>],
+  depth: Int,
+) -> [Summary] {
+  if levels.get(depth - 1) is some(level) { @group_folds(level) } else { @block_folds(leaves) }
+}
+
+spec fn Algebra.block_folds(self, leaves: [Summary]) -> [Summary] {
+  claim result.size == leaves.size.ceil_div(block_size)
+
+  List.filled_by(leaves.size.ceil_div(block_size), block => @plain_fold(block_in(leaves, block)))
+}
+
+spec fn block_in<S: Owned + Copy>(leaves: [S], block: Int) -> [S] {
+  require block >= 0
+
+  leaves[min(block * block_size, leaves.size)..min((block + 1) * block_size, leaves.size)]
+}
+
+spec fn Algebra.group_folds(self, level: [Group<Summary, Update>]) -> [Summary] {
+  claim result.size == level.size
+
+  level.map(group => @plain_fold(group.summaries))
+}
+
+// Whether each summary agrees with what's below it, and only a lazy tree has pending updates.
 spec fn SegmentTree.is_sound(self) -> Bool {
-  identical(@total, @algebra.plain_fold(@items())) and every depth, level in @levels {
-    every index, group in level {
-      every k in 0..group_size {
-        identical(group.summaries[k], @fold_of_nodes(depth, index * group_size + k, 1))
-          and identical(group.befores[k], @fold_of_nodes(depth, index * group_size, k))
-          and (@is_lazy or group.pendings[k] is none)
-      }
+  @algebra.are_sound(@leaves, @levels)
+    and @algebra.is_total(@total, @leaves, @levels)
+    and (@is_lazy or has_nothing_pending(@levels))
+}
+
+spec fn Algebra.is_total(
+  self,
+  total: Summary,
+  leaves: [Summary],
+  levels: [Level<Summary, Update>],
+) -> Bool {
+  if @contents(leaves, levels, levels.size).first() is some(root) { identical(total, root) }
+}
+
+spec fn Algebra.are_sound(self, leaves: [Summary], levels: [Level<Summary, Update>]) -> Bool {
+  every depth, level in levels { @is_sound_level(level, @contents(leaves, levels, depth)) }
+}
+
+spec fn Algebra.is_sound_level(self, level: [Group<Summary, Update>], contents: [Summary]) -> Bool {
+  opaque
+
+  every index, group in level {
+    @has_befores(group) and every k in 0..group_size {
+      @is_sound_child(group, k, contents.get(index * group_size + k))
     }
   }
 }
 
-// The fold of some adjacent nodes, with their own pending updates but not those above them.
-spec fn SegmentTree.fold_of_nodes(self, depth: Int, first: Int, count: Int) -> Summary {
-  require 0 <= depth < @levels.size, 0 <= first, 0 <= count
+// A child that has no content is a spare one.
+spec fn Algebra.is_sound_child(
+  self,
+  group: Group<Summary, Update>,
+  k: Int,
+  content: Summary?,
+) -> Bool {
+  require 0 <= k < group_size
 
-  start = min(first * node_width(depth), @leaves.size)
-  end = min((first + count) * node_width(depth), @leaves.size)
-  @algebra.plain_fold(List.filled_by(end - start, k => @item_below(depth + 1, start + k)))
+  identical(
+    group.summaries[k],
+    if content is some(folded) { @updated(group.pendings[k], folded) } else { @identity },
+  )
 }
 
-// An item, with the updates that are pending in the first few levels.
-spec fn SegmentTree.item_below(self, level_count: Int, index: Int) -> Summary {
-  require 0 <= level_count <= @levels.size, 0 <= index < @leaves.size
-  decreases level_count
-
-  if level_count == 0 { return @leaves[index] }
-  item = @item_below(level_count - 1, index)
-  node = index / node_width(level_count - 1)
-  group = @levels[level_count - 1].get(node / group_size) else return item
-  if group.pendings[node % group_size] is some(update) {
-    @algebra.apply(update, item)
-  } else {
-    item
+spec fn Algebra.has_befores(self, group: Group<Summary, Update>) -> Bool {
+  every k in 0..group_size {
+    identical(group.befores[k], @plain_fold(group.summaries[..k]))
   }
 }
 

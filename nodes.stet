@@ -57,6 +57,10 @@ fn build<S: Owned + Copy, U: Owned + Copy>(
   items: [S],
 ) -> (List<Level<S, U>>, S) {
   claim has_shape(items.size, result.0) and has_nothing_pending(result.0)
+  claim if algebra.is_lawful() {
+    algebra.are_sound(items, result.0) and algebra.is_total(result.1, items, result.0)
+  }
+
   claim operations() <= items.size
 
   var levels = List<Level<S, U>>()
@@ -70,6 +74,11 @@ fn build<S: Owned + Copy, U: Owned + Copy>(
     }
 
     invariant has_nothing_pending(levels)
+    invariant if algebra.is_lawful() {
+      algebra.are_sound(items, levels)
+        and identical(totals, algebra.contents(items, levels, levels.size))
+    }
+
     invariant operations() <= items.size - totals.size
     decreases totals.size
 
@@ -84,6 +93,7 @@ fn build<S: Owned + Copy, U: Owned + Copy>(
 
 fn fold_blocks<S: Owned + Copy, U: Owned + Copy>(algebra: Algebra<S, U>, items: [S]) -> List<S> {
   claim result.size == items.size.ceil_div(block_size)
+  claim if algebra.is_lawful() { identical(result, algebra.block_folds(items)) }
   claim operations() <= items.size - result.size
 
   count = items.size.ceil_div(block_size)
@@ -91,6 +101,10 @@ fn fold_blocks<S: Owned + Copy, U: Owned + Copy>(algebra: Algebra<S, U>, items: 
   totals.reserve(count)
   for block in 0..count {
     invariant totals.size == block
+    invariant if algebra.is_lawful() {
+      every b in 0..block { identical(totals[b], algebra.plain_fold(block_in(items, b))) }
+    }
+
     invariant operations() <= min(block * block_size, items.size) - block
 
     totals.push(fold_block(algebra, items, block))
@@ -107,10 +121,16 @@ fn build_level<S: Owned + Copy, U: Owned + Copy>(
   claim has_nodes(result.0, summaries.size)
   claim result.0.size == summaries.size.ceil_div(group_size) and result.1.size == result.0.size
   claim every group in result.0 { group.has_nothing_pending() }
+  claim if algebra.is_lawful() {
+    algebra.is_sound_level(result.0, summaries)
+      and identical(result.1, algebra.group_folds(result.0))
+  }
+
   claim operations() <= summaries.size - result.1.size
 
   count = summaries.size.ceil_div(group_size)
-  var level = List.filled(count, empty_group(algebra)), totals = List<S>()
+  blank = empty_group(algebra)
+  var level = List.filled(count, blank), totals = List<S>()
   totals.reserve(count)
   for index in 0..count {
     invariant level.size == count and totals.size == index
@@ -119,6 +139,20 @@ fn build_level<S: Owned + Copy, U: Owned + Copy>(
     }
 
     invariant every group in level { group.has_nothing_pending() }
+    invariant every i in index..count { identical(level[i], blank) }
+    invariant if algebra.is_lawful() {
+      every i in 0..index {
+        algebra.has_befores(level[i])
+          and identical(totals[i], algebra.plain_fold(level[i].summaries))
+          and every k in 0..group_size {
+            identical(
+              level[i].summaries[k],
+              summaries.get(i * group_size + k) else algebra.identity,
+            )
+          }
+      }
+    }
+
     invariant operations() <= min(index * group_size, summaries.size) - index
 
     children = summaries[index * group_size..].first_items(group_size)
@@ -140,7 +174,16 @@ fn fill_group<S: Owned + Copy, U: Owned + Copy>(
   children: [S],
 ) -> S {
   require 0 < children.size <= group_size
+  proved require identical(group, empty_group(algebra))
+  claim every k in 0..group_size {
+    identical(group.summaries[k], children.get(k) else algebra.identity)
+  }
+
   claim group.size == children.size and identical(group.pendings, old group.pendings)
+  claim if algebra.is_lawful() {
+    algebra.has_befores(group) and identical(result, algebra.plain_fold(group.summaries))
+  }
+
   claim operations() < children.size
 
   group.size = u8(children.size)
@@ -148,6 +191,12 @@ fn fill_group<S: Owned + Copy, U: Owned + Copy>(
 
   var folded = children[0]
   for k in 1..group_size {
+    invariant if algebra.is_lawful() {
+      identical(folded, algebra.plain_fold(group.summaries[..k])) and every j in 0..k {
+        identical(group.befores[j], algebra.plain_fold(group.summaries[..j]))
+      }
+    }
+
     group.befores[k] = folded
     if k < children.size { folded = algebra.call_combine(folded, children[k]) }
   }
@@ -163,8 +212,10 @@ inline fn prefetch_block<S: Owned + Copy>(items: [S], block: Size) {
 
 inline fn fold_run<S: Owned + Copy, U: Owned + Copy>(algebra: Algebra<S, U>, run: [S]) -> S {
   require run.size > 0
+  claim if algebra.is_lawful() { identical(result, algebra.plain_fold(run)) }
   claim operations() < run.size
 
+  proof if algebra.is_lawful() { algebra.fold_splits(run, 1) }
   extended_by(algebra, run[0], run[1..])
 }
 
@@ -173,10 +224,21 @@ inline fn extended_by<S: Owned + Copy, U: Owned + Copy>(
   take start: S,
   run: [S],
 ) -> S {
+  claim if algebra.is_lawful() {
+    identical(result, algebra.combine(old start, algebra.plain_fold(run)))
+  }
+
   claim operations() <= run.size
 
   var folded = start
-  for summary in run { folded = algebra.call_combine(folded, summary) }
+  for done, summary in run {
+    invariant if algebra.is_lawful() {
+      identical(folded, algebra.combine(old start, algebra.plain_fold(run[..done])))
+    }
+
+    folded = algebra.call_combine(folded, summary)
+  }
+
   folded
 }
 
@@ -186,6 +248,10 @@ inline fn fold_block<S: Owned + Copy, U: Owned + Copy>(
   block: Size,
 ) -> S {
   require block * block_size < items.size
+  claim if algebra.is_lawful() {
+    identical(result, algebra.plain_fold(block_in(items, block)))
+  }
+
   claim operations() < min(block_size, items.size - block * block_size)
 
   start = block * block_size
@@ -194,7 +260,12 @@ inline fn fold_block<S: Owned + Copy, U: Owned + Copy>(
   // With a constant bound, the loop is unrolled.
   run = items[start..start + block_size]
   var folded = run[0]
-  for k in 1..block_size { folded = algebra.call_combine(folded, run[k]) }
+  for k in 1..block_size {
+    invariant if algebra.is_lawful() { identical(folded, algebra.plain_fold(run[..k])) }
+
+    folded = algebra.call_combine(folded, run[k])
+  }
+
   folded
 }
 

@@ -6,6 +6,7 @@
 pub module
 
 part algebra, checker, fold, model, nodes, search, shape, update
+part proofs/laws, proofs/reading
 
 // Each item is a Summary of just itself.
 pub type SegmentTree<Summary: Owned + Copy, Update: Owned + Copy> {
@@ -34,11 +35,14 @@ pub fn SegmentTree.new(
   take items: List<Summary>,
 ) -> SegmentTree<Summary, Update> {
   claim identical(result.items(), old items) and identical(result.algebra, old algebra)
+  claim if result.algebra.is_lawful() { result.is_valid() }
   claim never panics
   claim operations() <= old items.size
 
   (levels, total) = build(algebra, items)
-  SegmentTree { algebra, leaves: items, levels, total }
+  tree = SegmentTree { algebra, leaves: items, levels, total }
+  proof tree.leaves_are_items()
+  tree
 }
 
 // Returns the number of items, which never changes.
@@ -156,7 +160,9 @@ pub spec fn SegmentTree.is_valid(self) -> Bool { @algebra.is_lawful() and @is_so
 
 // The plain array that the tree stands for. Only claims can use this.
 pub spec fn SegmentTree.items(self) -> [Summary] {
-  List.filled_by(@leaves.size, index => @item_below(@levels.size, index))
+  List.filled_by(@leaves.size, index => {
+    @algebra.updated(@algebra.owed(@levels, index >> block_bits, 0), @leaves[index])
+  })
 }
 
 // The fold of a range of that array, or the identity if the range is invalid.

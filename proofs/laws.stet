@@ -1,0 +1,12 @@
+// What follows from the laws, whatever the layout.
+
+part of segment_tree
+
+// The fold of two adjacent runs is their folds, combined.
+proof fn Algebra.fold_splits(self, items: [Summary], at: Int) {
+  require @is_lawful(), 0 <= at <= items.size
+  decreases items.size
+  claim identical(@plain_fold(items), @combine(@plain_fold(items[..at]), @plain_fold(items[at..])))
+
+  if at < items.size { @fold_splits(items[..items.size - 1], at) }
+}
