@@ -55,6 +55,7 @@ pub fn SegmentTree.size(self) -> Int {
 // Returns the item at a position, or none if there is no such position.
 pub fn SegmentTree.get(self, index: Int) -> Summary? {
   claim (result is not none) == (0 <= index < @size())
+  claim if @is_valid() { identical(result, @items().get(index)) }
   claim never panics
   claim operations() <= height(@size())
 
@@ -66,12 +67,18 @@ pub fn SegmentTree.get(self, index: Int) -> Summary? {
 // Combines the items of a range from left to right. An empty range gives the identity.
 pub fn SegmentTree.fold(self, from: Int, to: Int) -> Summary fails InvalidRange {
   claim succeeds == (0 <= from <= to <= @size())
+  claim if succeeds and @is_valid() { identical(result, @plain_fold(from, to)) }
   claim never panics
   claim operations() <= 4 * height(@size()) + 20
 
   proof levels_are_few(@leaves.size, @levels.size)
   check_range(from, to, @size())
   if from == to { return @algebra.identity }
+  proof if @is_valid() {
+    @total_folds()
+    if not @is_lazy { @leaves_are_items() }
+  }
+
   if to - from == @size() { return @total }
   if @can_scan(from, to) { return fold_run(@algebra, @leaves[from..to]) }
   if from == 0 { @fold_start(to) } else { @fold_range(from, to) }

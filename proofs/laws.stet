@@ -10,3 +10,19 @@ proof fn Algebra.fold_splits(self, items: [Summary], at: Int) {
 
   if at < items.size { @fold_splits(items[..items.size - 1], at) }
 }
+
+proof fn Algebra.updates_distribute(self, update: Update?, left: Summary, right: Summary) {
+  require @is_lawful()
+  claim identical(
+    @updated(update, @combine(left, right)),
+    @combine(@updated(update, left), @updated(update, right)),
+  )
+}
+
+proof fn Algebra.updates_compose(self, earlier: Update?, later: Update?, summary: Summary) {
+  require @is_lawful()
+  claim identical(
+    @updated(@in_turn(earlier, later), summary),
+    @updated(later, @updated(earlier, summary)),
+  )
+}
