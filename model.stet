@@ -28,6 +28,13 @@ spec fn Algebra.owed(self, levels: [Level<Summary, Update>], node: Int, depth: I
   @in_turn(group.pendings[node & (group_size - 1)], @owed(levels, node >> group_bits, depth + 1))
 }
 
+spec fn Algebra.items_of(self, leaves: [Summary], levels: [Level<Summary, Update>]) -> [Summary] {
+  List.filled_by(
+    leaves.size,
+    index => @updated(@owed(levels, index >> block_bits, 0), leaves[index]),
+  )
+}
+
 // For each node at a depth, the fold of what's stored directly below it.
 spec fn Algebra.contents(
   self,
@@ -80,7 +87,7 @@ spec fn Algebra.is_sound_level(self, level: [Group<Summary, Update>], contents: 
   opaque
 
   every index, group in level {
-    @has_befores(group) and every k in 0..group_size {
+    identical(group.befores[0], @identity) and @has_befores(group) and every k in 0..group_size {
       @is_sound_child(group, k, contents.get(index * group_size + k))
     }
   }
@@ -101,8 +108,9 @@ spec fn Algebra.is_sound_child(
   )
 }
 
+// Whether the `befores` that an update works out are right. It leaves the first one alone.
 spec fn Algebra.has_befores(self, group: Group<Summary, Update>) -> Bool {
-  every k in 0..group_size {
+  every k in 1..group_size {
     identical(group.befores[k], @plain_fold(group.summaries[..k]))
   }
 }
@@ -115,4 +123,27 @@ spec fn has_nothing_pending<S: Owned + Copy, U: Owned + Copy>(levels: [Level<S, 
 
 spec fn Group.has_nothing_pending(self) -> Bool {
   every pending in @pendings { pending is none }
+}
+
+// Whether a tree that's been changed is sound, and stands for the updated array.
+spec fn Algebra.is_update(
+  self,
+  old_leaves: [Summary],
+  old_levels: [Level<Summary, Update>],
+  from: Int,
+  to: Int,
+  update: Update,
+  leaves: [Summary],
+  levels: [Level<Summary, Update>],
+  total: Summary,
+) -> Bool {
+  @are_sound(leaves, levels)
+    and @is_total(total, leaves, levels)
+    and @is_plain_update(
+      @items_of(old_leaves, old_levels),
+      from,
+      to,
+      update,
+      @items_of(leaves, levels),
+    )
 }

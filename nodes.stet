@@ -142,7 +142,8 @@ fn build_level<S: Owned + Copy, U: Owned + Copy>(
     invariant every i in index..count { identical(level[i], blank) }
     invariant if algebra.is_lawful() {
       every i in 0..index {
-        algebra.has_befores(level[i])
+        identical(level[i].befores[0], algebra.identity)
+          and algebra.has_befores(level[i])
           and identical(totals[i], algebra.plain_fold(level[i].summaries))
           and every k in 0..group_size {
             identical(
@@ -179,6 +180,7 @@ fn fill_group<S: Owned + Copy, U: Owned + Copy>(
     identical(group.summaries[k], children.get(k) else algebra.identity)
   }
 
+  claim identical(group.befores[0], algebra.identity)
   claim group.size == children.size and identical(group.pendings, old group.pendings)
   claim if algebra.is_lawful() {
     algebra.has_befores(group) and identical(result, algebra.plain_fold(group.summaries))

@@ -6,7 +6,7 @@
 pub module
 
 part algebra, checker, fold, model, nodes, search, shape, update
-part proofs/laws, proofs/reading
+part proofs/closing, proofs/laws, proofs/reading
 
 // Each item is a Summary of just itself.
 pub type SegmentTree<Summary: Owned + Copy, Update: Owned + Copy> {
@@ -40,9 +40,8 @@ pub fn SegmentTree.new(
   claim operations() <= old items.size
 
   (levels, total) = build(algebra, items)
-  tree = SegmentTree { algebra, leaves: items, levels, total }
-  proof tree.leaves_are_items()
-  tree
+  proof algebra.leaves_are_items(items, levels)
+  SegmentTree { algebra, leaves: items, levels, total }
 }
 
 // Returns the number of items, which never changes.
@@ -76,7 +75,7 @@ pub fn SegmentTree.fold(self, from: Int, to: Int) -> Summary fails InvalidRange 
   if from == to { return @algebra.identity }
   proof if @is_valid() {
     @total_folds()
-    if not @is_lazy { @leaves_are_items() }
+    if not @is_lazy { @algebra.leaves_are_items(@leaves, @levels) }
   }
 
   if to - from == @size() { return @total }
@@ -166,11 +165,7 @@ fn check_range(from: Int, to: Int, size: Int) fails InvalidRange {
 pub spec fn SegmentTree.is_valid(self) -> Bool { @algebra.is_lawful() and @is_sound() }
 
 // The plain array that the tree stands for. Only claims can use this.
-pub spec fn SegmentTree.items(self) -> [Summary] {
-  List.filled_by(@leaves.size, index => {
-    @algebra.updated(@algebra.owed(@levels, index >> block_bits, 0), @leaves[index])
-  })
-}
+pub spec fn SegmentTree.items(self) -> [Summary] { @algebra.items_of(@leaves, @levels) }
 
 // The fold of a range of that array, or the identity if the range is invalid.
 pub spec fn SegmentTree.plain_fold(self, from: Int, to: Int) -> Summary {

@@ -15,9 +15,18 @@ fn update_items<S: Owned + Copy, U: Owned + Copy>(
   to: Int,
   update: U,
 ) -> S {
+  spec is_ready = algebra.is_lawful()
+    and algebra.are_sound(old items, old levels)
+    and has_nothing_pending(old levels)
+
   require 0 <= from < to <= items.size, to - from <= short_range, levels.size <= max_levels
   proved require has_shape(items.size, levels)
   claim items.size == old items.size and has_shape(items.size, levels)
+  claim if is_ready {
+    algebra.is_update(old items, old levels, from, to, update, items, levels, result)
+      and has_nothing_pending(levels)
+  }
+
   claim operations() <= if levels.is_empty() { 2 * items.size - 1 } else { 14 * levels.size + 77 }
 
   for edit item in items[from..to] { item = algebra.call_apply(update, item) }
@@ -30,7 +39,17 @@ fn update_items<S: Owned + Copy, U: Owned + Copy>(
     levels[0][parent(middle)].summaries[slot(middle)] = fold_block(algebra, items, middle)
   }
 
-  carry_up(algebra, items, edit levels, from, to, left, fold_block(algebra, items, last))
+  proof if is_ready {
+    algebra.short_update_opens(old items, old levels, items, levels, from, to)
+  }
+
+  total = carry_up(algebra, items, edit levels, from, to, left, fold_block(algebra, items, last))
+  proof if is_ready {
+    algebra.leaves_are_items(old items, old levels)
+    algebra.leaves_are_items(items, levels)
+  }
+
+  total
 }
 
 // Updates every item by changing only the top group.
@@ -230,17 +249,42 @@ inline fn carry_up<S: Owned + Copy, U: Owned + Copy>(
   take left_block: S,
   take right_block: S,
 ) -> S {
+  spec blocks = algebra.block_folds(_items)
+  spec is_ready = algebra.is_lawful()
+    and algebra.are_sound_off_paths(_items, old levels, from, to, 0)
+    and identical(old right_block, blocks[block_of(to - 1)])
+    and (block_of(from) == block_of(to - 1) or identical(old left_block, blocks[block_of(from)]))
+
   proved require has_shape(_items.size, levels), 0 <= from < to <= _items.size
   claim has_shape(_items.size, levels)
+  claim have_same_pendings(old levels, levels)
+  claim if is_ready {
+    algebra.are_sound(_items, levels) and algebra.is_total(result, _items, levels)
+  }
+
   claim operations() <= 14 * levels.size
 
   var a = block_of(from), b = block_of(to - 1), left = left_block, right = right_block
   for depth in 0..levels.size {
     invariant has_shape(_items.size, levels)
     invariant a == node_of(from, depth) and b == node_of(to - 1, depth)
+    invariant have_same_pendings(old levels, levels)
+    invariant if is_ready {
+      contents = algebra.contents(_items, levels, depth)
+      algebra.are_sound_off_paths(_items, levels, from, to, depth)
+        and b < contents.size
+        and identical(right, contents[b])
+        and (a == b or identical(left, contents[a]))
+    }
+
     invariant operations() <= 14 * depth
 
+    spec (before, old_left, old_right) = (levels, left, right)
     close_level(algebra, edit levels[depth], a, b, edit left, edit right)
+    proof if is_ready {
+      algebra.closing_step(_items, before, levels, from, to, depth, old_left, old_right)
+    }
+
     (a, b) = (parent(a), parent(b))
   }
 
@@ -259,6 +303,14 @@ inline fn close_level<S: Owned + Copy, U: Owned + Copy>(
   proved require 0 <= a <= b < level.size * group_size
   claim level.size == old level.size
     and every index, each in level { each.size == (old level)[index].size }
+  claim every index, each in level { identical(each.pendings, (old level)[index].pendings) }
+  claim if algebra.is_lawful() {
+    algebra.is_closed(old level, level, a, b, old left, old right)
+      and identical(right, algebra.plain_fold(level[parent(b)].summaries))
+      and (parent(a) == parent(b)
+        or identical(left, algebra.plain_fold(level[parent(a)].summaries)))
+  }
+
   claim operations() <= 14
 
   // A swap needs no copy.
@@ -282,10 +334,24 @@ inline fn summarize<S: Owned + Copy, U: Owned + Copy>(
   algebra: Algebra<S, U>,
   edit group: Group<S, U>,
 ) -> S {
+  claim identical(group, Group { ..old group, befores: group.befores })
+  claim identical(group.befores[0], (old group).befores[0])
+  claim if algebra.is_lawful() {
+    algebra.has_befores(group) and identical(result, algebra.plain_fold(group.summaries))
+  }
+
   claim operations() < group_size
 
   var folded = group.summaries[0]
   for k in 1..group_size {
+    invariant identical(group, Group { ..old group, befores: group.befores })
+    invariant identical(group.befores[0], (old group).befores[0])
+    invariant if algebra.is_lawful() {
+      identical(folded, algebra.plain_fold(group.summaries[..k])) and every j in 1..k {
+        identical(group.befores[j], algebra.plain_fold(group.summaries[..j]))
+      }
+    }
+
     group.befores[k] = folded
     folded = algebra.call_combine(folded, group.summaries[k])
   }

@@ -10,12 +10,14 @@ proof fn Algebra.nothing_is_owed(self, levels: [Level<Summary, Update>], node: I
   if depth < levels.size { @nothing_is_owed(levels, node >> group_bits, depth + 1) }
 }
 
-proof fn SegmentTree.leaves_are_items(self) {
-  require has_nothing_pending(@levels)
-  claim identical(@items(), @leaves)
+proof fn Algebra.leaves_are_items(self, leaves: [Summary], levels: [Level<Summary, Update>]) {
+  require has_nothing_pending(levels)
+  claim identical(@items_of(leaves, levels), leaves)
 
-  prove every index in 0..@leaves.size { identical(@items()[index], @leaves[index]) } by {
-    @algebra.nothing_is_owed(@levels, index >> block_bits, 0)
+  prove every index in 0..leaves.size {
+    identical(@items_of(leaves, levels)[index], leaves[index])
+  } by {
+    @nothing_is_owed(levels, index >> block_bits, 0)
   }
 }
 
