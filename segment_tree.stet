@@ -6,7 +6,7 @@
 pub module
 
 part algebra, checker, fold, model, nodes, search, shape, update
-part proofs/closing, proofs/laws, proofs/reading
+part proofs/closing, proofs/laws, proofs/opening, proofs/reading
 
 // Each item is a Summary of just itself.
 pub type SegmentTree<Summary: Owned + Copy, Update: Owned + Copy> {

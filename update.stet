@@ -74,9 +74,15 @@ fn update_range<S: Owned + Copy, U: Owned + Copy>(
   to: Int,
   update: U,
 ) -> S {
+  spec is_ready = algebra.is_lawful() and algebra.are_sound(old items, old levels)
+
   require 0 <= from < to <= items.size, levels.size <= max_levels
   proved require has_shape(items.size, levels)
   claim items.size == old items.size and has_shape(items.size, levels)
+  claim if is_ready {
+    algebra.is_update(old items, old levels, from, to, update, items, levels, result)
+  }
+
   claim operations() <= if levels.is_empty() { 2 * items.size - 1 } else { 74 * levels.size + 34 }
 
   first = block_of(from)
@@ -98,8 +104,20 @@ fn update_range<S: Owned + Copy, U: Owned + Copy>(
     algebra.identity
   }
 
+  spec half_done = items
   right_block = update_block(algebra, edit items, last, right, from, to, update)
-  carry_up(algebra, items, edit levels, from, to, left_block, right_block)
+  proof if is_ready {
+    algebra.opening_leaves_paths(old items, old levels, items, levels, from, to, update)
+    algebra.opening_updates(old items, old levels, items, levels, from, to, update)
+    prove if first < last {
+      identical(block_in(items, first), block_in(half_done, first))
+    }
+  }
+
+  spec opened = levels
+  total = carry_up(algebra, items, edit levels, from, to, left_block, right_block)
+  proof algebra.same_items(items, opened, levels)
+  total
 }
 
 // Pushes every pending update off the paths to two blocks, and leaves the new one pending on the
@@ -112,15 +130,29 @@ inline fn open_paths<S: Owned + Copy, U: Owned + Copy>(
   to: Int,
   update: U,
 ) -> (U?, U?) {
+  spec first = block_of(from)
+  spec last = block_of(to - 1)
+
   proved require has_shape(_items.size, levels), 0 <= from < to <= _items.size
   claim has_shape(_items.size, levels)
+  claim algebra.are_opened(old levels, levels, from, to, update, 0)
+  claim identical(result.0, if first == last { none } else { algebra.owed(old levels, first, 0) })
+  claim identical(result.1, algebra.owed(old levels, last, 0))
   claim operations() <= max(60 * levels.size - 32, 0)
-  claim if levels.is_empty() { result.1 is none }
 
   var left: U? = none, right: U? = none
   for depth in reverse 0..levels.size {
     invariant has_shape(_items.size, levels)
-    invariant if levels.is_empty() { right is none }
+    invariant algebra.are_opened(old levels, levels, from, to, update, depth)
+    invariant identical(
+      left,
+      if node_of(from, depth) == node_of(to - 1, depth) {
+        none
+      } else {
+        algebra.owed(old levels, node_of(from, depth), depth)
+      },
+    )
+    invariant identical(right, algebra.owed(old levels, node_of(to - 1, depth), depth))
     invariant operations() <= max(60 * (levels.size - depth) - 32, 0)
 
     a = ancestor(from, depth)
@@ -142,9 +174,24 @@ inline fn open_level<S: Owned + Copy, U: Owned + Copy>(
   edit right: U?,
   update: U,
 ) {
+  spec left_pending = (old level)[parent(a)].pendings[slot(a)]
+  spec right_pending = (old level)[parent(b)].pendings[slot(b)]
+
   proved require 0 <= a <= b < level.size * group_size
+  proved require slot(b) < level[parent(b)].size
+  proved require parent(a) == parent(b) or level[parent(a)].size == group_size
   claim level.size == old level.size
     and every index, each in level { each.size == (old level)[index].size }
+  claim algebra.is_opened(old level, level, a, b, old left, old right, update)
+  claim identical(right, algebra.in_turn(right_pending, old right))
+  claim identical(
+    left,
+    if a == b {
+      old left
+    } else {
+      algebra.in_turn(left_pending, if parent(a) == parent(b) { old right } else { old left })
+    },
+  )
   claim operations() <= if parent(a) == parent(b) { 28 } else { 60 }
 
   edit group = level[parent(b)]
@@ -169,6 +216,7 @@ inline fn push_down<S: Owned + Copy, U: Owned + Copy>(
   edit group: Group<S, U>,
   pending: U?,
 ) {
+  claim algebra.are_updated(old group, group, 0, group.size, pending)
   claim operations() <= 2 * group_size
 
   update = pending else return
@@ -195,9 +243,12 @@ inline fn update_children<S: Owned + Copy, U: Owned + Copy>(
   update: U,
 ) {
   require 0 <= from, to <= group_size
+  claim algebra.are_updated(old group, group, from, to, some(update))
   claim operations() <= 2 * max(to - from, 0)
 
   for k in from..to {
+    invariant algebra.are_updated(old group, group, from, k, some(update))
+
     group.summaries[k] = algebra.call_apply(update, group.summaries[k])
     group.pendings[k] = followed_by(algebra, group.pendings[k], update)
   }
@@ -215,6 +266,11 @@ inline fn update_block<S: Owned + Copy, U: Owned + Copy>(
   update: U,
 ) -> S {
   require 0 <= from < to <= items.size, block_of(from) <= block <= block_of(to - 1)
+  claim if algebra.is_lawful() {
+    algebra.is_updated_block(old items, items, block, pending, from, to, update)
+      and identical(result, algebra.plain_fold(block_in(items, block)))
+  }
+
   claim operations() <= 2 * min(block_size, items.size) + if pending is none { -1 } else { 1 }
 
   start = block * block_size
@@ -224,6 +280,20 @@ inline fn update_block<S: Owned + Copy, U: Owned + Copy>(
     choices = [earlier, algebra.call_compose(earlier, update)]
     var folded = algebra.identity
     for index in start..end {
+      invariant items.size == old items.size
+        and every i, item in items { start <= i < index or identical(item, (old items)[i]) }
+      invariant if algebra.is_lawful() {
+        identical(folded, algebra.plain_fold(items[start..index])) and every i in start..index {
+          identical(
+            items[i],
+            algebra.updated(
+              if_between(from - 1, i, to, update),
+              algebra.apply(earlier, (old items)[i]),
+            ),
+          )
+        }
+      }
+
       invariant operations() <= 2 * (index - start) + 1
 
       is_in_range = (from <= index) & (index < to)

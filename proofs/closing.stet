@@ -160,6 +160,37 @@ proof fn Algebra.closing_step(
   }
 }
 
+proof fn Algebra.same_is_owed(
+  self,
+  before: [Level<Summary, Update>],
+  after: [Level<Summary, Update>],
+  node: Int,
+  depth: Int,
+) {
+  require have_same_pendings(before, after)
+  decreases max(after.size - depth, 0)
+  claim identical(@owed(after, node, depth), @owed(before, node, depth))
+
+  if depth < after.size { @same_is_owed(before, after, node >> group_bits, depth + 1) }
+}
+
+// The items don't depend on the summaries.
+proof fn Algebra.same_items(
+  self,
+  leaves: [Summary],
+  before: [Level<Summary, Update>],
+  after: [Level<Summary, Update>],
+) {
+  require have_same_pendings(before, after)
+  claim identical(@items_of(leaves, after), @items_of(leaves, before))
+
+  prove every index in 0..leaves.size {
+    identical(@items_of(leaves, after)[index], @items_of(leaves, before)[index])
+  } by {
+    @same_is_owed(before, after, index >> block_bits, 0)
+  }
+}
+
 // In a tree with nothing pending, a short update leaves work only on the paths to its ends, once
 // any block between those has its new summary.
 proof fn Algebra.short_update_opens(
