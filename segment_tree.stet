@@ -20,6 +20,9 @@ pub type SegmentTree<Summary: Owned + Copy, Update: Owned + Copy> {
   is_lazy: Bool = false,
 } where levels.size <= max_levels
   claim has_shape(@leaves.size, @levels)
+  claim every pub method {
+    if (old self).is_valid() { @is_valid() }
+  }
 
 // A range is valid if 0 <= from <= to <= size.
 pub data InvalidRange { from: Int, to: Int, size: Int }
@@ -88,6 +91,10 @@ pub fn SegmentTree.update(edit self, from: Int, to: Int, update: Update) fails I
   claim succeeds == (0 <= from <= to <= old @size())
   claim if fails { identical(self, old self) }
   claim @size() == old @size() and identical(@algebra, old @algebra)
+  claim if succeeds and (old self).is_valid() {
+    @algebra.is_plain_update(old @items(), from, to, update, @items())
+  }
+
   claim never panics
   claim operations() <= 25 * height(@size()) + 1
 
@@ -101,7 +108,7 @@ pub fn SegmentTree.update(edit self, from: Int, to: Int, update: Update) fails I
 
   @is_lazy = true
   @total = if to - from == @size() and not @levels.is_empty() {
-    update_all(@algebra, edit @levels[@levels.size - 1][0], update)
+    update_all(@algebra, @leaves, edit @levels, update)
   } else {
     update_range(@algebra, edit @leaves, edit @levels, from, to, update)
   }
@@ -158,10 +165,9 @@ fn check_range(from: Int, to: Int, size: Int) fails InvalidRange {
   if not (0 <= from <= to <= size) { fail InvalidRange { from, to, size } }
 }
 
-// True of every tree whose algebra is lawful: `new` makes it so, and each method keeps it so.
-// That's only tested, in segment_tree.tests. It isn't a claim on all trees, since a program would
-// then have to prove it for its own functions in order to claim anything at all about code that
-// uses one.
+// True of every tree whose algebra is lawful: `new` makes it so, and each method keeps it so. It
+// isn't a claim on all trees, since a program would then have to prove it for its own functions in
+// order to claim anything at all about code that uses one.
 pub spec fn SegmentTree.is_valid(self) -> Bool { @algebra.is_lawful() and @is_sound() }
 
 // The plain array that the tree stands for. Only claims can use this.

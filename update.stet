@@ -55,13 +55,34 @@ fn update_items<S: Owned + Copy, U: Owned + Copy>(
 // Updates every item by changing only the top group.
 fn update_all<S: Owned + Copy, U: Owned + Copy>(
   algebra: Algebra<S, U>,
-  edit top: Group<S, U>,
+  _items: [S],
+  edit levels: [Level<S, U>],
   update: U,
 ) -> S {
+  spec is_ready = algebra.is_lawful() and algebra.are_sound(_items, old levels)
+
+  require not levels.is_empty()
+  proved require has_shape(_items.size, levels)
+  claim has_shape(_items.size, levels)
+  claim if is_ready {
+    algebra.is_update(_items, old levels, 0, _items.size, update, _items, levels, result)
+  }
+
   claim operations() <= 23
 
-  update_children(algebra, edit top, 0, top.size, update)
-  summarize(algebra, edit top)
+  top = levels.size - 1
+  update_children(algebra, edit levels[top][0], 0, levels[top][0].size, update)
+  spec updated = levels
+  total = summarize(algebra, edit levels[top][0])
+  proof if is_ready {
+    algebra.top_updates(_items, old levels, updated, update)
+    algebra.same_items(_items, updated, levels)
+    contents = algebra.contents(_items, old levels, top)
+    unfold algebra.is_sound_level((old levels)[top], contents)
+    prove algebra.is_sound_level(levels[top], contents)
+  }
+
+  total
 }
 
 // Goes down to the blocks at the range's two ends, and leaves the update pending on the nodes

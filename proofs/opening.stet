@@ -353,3 +353,70 @@ proof fn Algebra.opening_updates(
     )
   }
 }
+
+// Whether the top group's children have had an update, and nothing below them has changed.
+spec fn Algebra.is_top_updated(
+  self,
+  before: [Level<Summary, Update>],
+  after: [Level<Summary, Update>],
+  update: Update,
+) -> Bool {
+  top = before.size - 1
+  top >= 0
+    and agree_except(before, after, top, top)
+    and before[top].size == 1
+    and after[top].size == 1
+    and @are_updated(before[top][0], after[top][0], 0, before[top][0].size, some(update))
+}
+
+proof fn Algebra.owed_after_top(
+  self,
+  size: Int,
+  before: [Level<Summary, Update>],
+  after: [Level<Summary, Update>],
+  update: Update,
+  node: Int,
+  depth: Int,
+  summary: Summary,
+) {
+  require @is_lawful(), has_shape(size, before), @is_top_updated(before, after, update)
+  require 0 <= depth < before.size, 0 <= node <= node_of(size - 1, depth)
+  decreases before.size - depth
+  claim identical(
+    @updated(@owed(after, node, depth), summary),
+    @apply(update, @updated(@owed(before, node, depth), summary)),
+  )
+
+  index = node >> group_bits
+  pending = before[depth][index].pendings[node & (group_size - 1)]
+  if depth + 1 == before.size {
+    @updates_compose(pending, some(update), summary)
+  } else {
+    @owed_after_top(size, before, after, update, index, depth + 1, @updated(pending, summary))
+    @updates_compose(pending, @owed(before, index, depth + 1), summary)
+    @updates_compose(pending, @owed(after, index, depth + 1), summary)
+  }
+}
+
+proof fn Algebra.top_updates(
+  self,
+  leaves: [Summary],
+  before: [Level<Summary, Update>],
+  after: [Level<Summary, Update>],
+  update: Update,
+) {
+  require @is_lawful(), has_shape(leaves.size, before), @is_top_updated(before, after, update)
+  claim @is_plain_update(
+    @items_of(leaves, before),
+    0,
+    leaves.size,
+    update,
+    @items_of(leaves, after),
+  )
+
+  prove every index, item in @items_of(leaves, before) {
+    identical(@items_of(leaves, after)[index], @apply(update, item))
+  } by {
+    @owed_after_top(leaves.size, before, after, update, index >> block_bits, 0, leaves[index])
+  }
+}
