@@ -6,12 +6,29 @@
 
 part of segment_tree
 
-inline fn SegmentTree.first_in_all(self, is_reached: fn(Summary) -> Bool) -> Int? {
-  proved require @leaves.size > 0
-  claim if result is some(found) { 0 <= found < @leaves.size }
+inline fn SegmentTree.first_in(self, from: Int, to: Int, is_reached: fn(Summary) -> Bool) -> Int? {
+  require 0 <= from < to <= @leaves.size
+  claim if result is some(found) { from <= found < to }
+  claim if @is_valid() and @suits_first(from, to, is_reached) {
+    @is_first(result, from, to, is_reached)
+  }
 
-  if not call_test(is_reached, @total) { return none }
-  @first_inside(@levels.size, 0, none, @algebra.identity, is_reached)
+  proof if @is_valid() {
+    @total_folds()
+    if not @is_lazy { @eager_has_items(from, to) }
+  }
+
+  var seen = @algebra.identity
+  if to - from == @leaves.size {
+    if not call_test(is_reached, @total) { return none }
+    return @first_inside(@levels.size, 0, from, to, none, seen, is_reached)
+  }
+
+  if @can_scan(from, to) {
+    return @scan_forward(from, to, from, none, edit seen, is_reached)
+  }
+
+  @first_in_range(@levels.size, 0, from, to, none, edit seen, is_reached)
 }
 
 inline fn SegmentTree.last_in_all(self, is_reached: fn(Summary) -> Bool) -> Int? {
@@ -33,11 +50,20 @@ fn SegmentTree.first_in_range(
   edit seen: Summary,
   is_reached: fn(Summary) -> Bool,
 ) -> Int? {
+  spec entry = max(from, start_of(index, depth))
+  spec exit = min(to, start_of(index + 1, depth))
+  spec is_ready = @is_valid()
+    and identical(above, @algebra.owed(@levels, index, depth))
+    and identical(old seen, @plain_fold(from, entry))
+  spec is_due =
+    is_ready and @suits_first(from, to, is_reached) and not @reaches(from, entry, is_reached)
   spec cuts_near = cuts_start(index, depth, from)
   spec cuts_far = @cuts_end(index, depth, to)
 
   require 0 <= from < to <= @leaves.size, depth <= @levels.size
   proved require node_of(from, depth) <= index <= node_of(to - 1, depth)
+  claim if is_ready and result is none { identical(seen, @plain_fold(from, exit)) }
+  claim if is_due { @is_first(result, from, exit, is_reached) }
   claim if result is some(found) { from <= found < to }
   claim is_cheap_search(
     operations(),
@@ -55,23 +81,40 @@ fn SegmentTree.first_in_range(
   if depth == 0 {
     start = index * block_size
     end = min(to, start + block_size)
-    return @scan_forward(max(from, start), end, above, edit seen, is_reached)
+    proof if is_ready { @block_has_items(index, entry, exit) }
+    return @scan_forward(max(from, start), end, from, above, edit seen, is_reached)
   }
 
   group = @levels[depth - 1][index]
   (first, last) = children_in_range(depth, index, from, to)
   for child in first..=last {
+    spec at = min(max(from, start_of(child, depth - 1)), to)
     spec done = child - first
 
+    invariant if is_ready { identical(seen, @plain_fold(from, at)) }
+    invariant if is_due { not @reaches(from, at, is_reached) }
     invariant operations() <= 2 * done + if cuts_near and done > 0 { 15 * depth + 14 } else { 0 }
     invariant tests() <= done + if cuts_near and done > 0 { 7 * depth + 8 } else { 0 }
 
     pending = group.pendings[slot(child)]
     if @is_covered(depth - 1, child, from, to) {
+      proof if is_ready {
+        @node_is_seen(child, depth - 1)
+        @ranges_join(from, start_of(child, depth - 1), @end_of(child, depth - 1))
+      }
+
       summary = with_pending(@algebra, above, group.summaries[slot(child)])
       extended = @algebra.call_combine(seen, summary)
       if call_test(is_reached, extended) {
-        return @first_inside(depth - 1, child, under(@algebra, pending, above), seen, is_reached)
+        return @first_inside(
+          depth - 1,
+          child,
+          from,
+          to,
+          under(@algebra, pending, above),
+          seen,
+          is_reached,
+        )
       }
 
       seen = extended
@@ -155,12 +198,18 @@ fn SegmentTree.first_inside(
   self,
   depth: Depth,
   index: Size,
+  from: Int,
+  to: Int,
   take pending: Update?,
   take skipped: Summary,
   is_reached: fn(Summary) -> Bool,
 ) -> Int {
+  spec is_ready = @is_ready_for_first(index, depth, from, to, old pending, old skipped)
+  spec is_due = is_ready and @has_first(index, depth, from, to, is_reached)
+
   require depth <= @levels.size
   proved require index <= node_of(@leaves.size - 1, depth)
+  claim if is_due { @is_first(result, from, to, is_reached) }
   claim 0 <= result < @leaves.size and node_of(result, depth) == index
   claim operations() <= 17 * depth + 30 except [is_reached]
   claim tests() <= 7 * depth + 15 except [is_reached]
@@ -173,18 +222,21 @@ fn SegmentTree.first_inside(
     invariant 0 <= node <= node_of(@leaves.size - 1, below)
     invariant start_of(index, depth) <= start_of(node, below)
     invariant start_of(node + 1, below) <= start_of(index + 1, depth)
+    invariant if is_ready { @is_ready_for_first(node, below, from, to, above, seen) }
+    invariant if is_due { @has_first(node, below, from, to, is_reached) }
     invariant operations() <= 17 * (depth - below) and tests() <= 7 * (depth - below)
     invariant if depth == 0 { identical(above, old pending) }
 
     group = @levels[below][node]
-    k = first_child(@algebra, group, above, edit seen, is_reached)
+    k = @first_child(group, node, below, from, to, above, edit seen, is_reached)
     above = under(@algebra, group.pendings[k], above)
     node = node * group_size + k
   }
 
   start = node * block_size
   last = min(start + block_size, @leaves.size) - 1
-  @scan_forward(start, last, above, edit seen, is_reached) else last
+  proof if is_ready { @block_has_items(node, start, last) }
+  @scan_forward(start, last, from, above, edit seen, is_reached) else last
 }
 
 fn SegmentTree.last_inside(
@@ -226,39 +278,83 @@ fn SegmentTree.last_inside(
 // Returns the first child that makes the test true, and adds those before it to `seen`. It counts
 // the children that leave the test false, since a branch to stop at the right one would usually be
 // mispredicted.
-inline fn first_child<S: Owned + Copy, U: Owned + Copy>(
-  algebra: Algebra<S, U>,
-  group: Group<S, U>,
-  above: U?,
-  edit seen: S,
-  is_reached: fn(S) -> Bool,
+inline fn SegmentTree.first_child(
+  self,
+  group: Group<Summary, Update>,
+  _index: Int,
+  _depth: Int,
+  _from: Int,
+  _to: Int,
+  above: Update?,
+  edit seen: Summary,
+  is_reached: fn(Summary) -> Bool,
 ) -> Int {
-  proved require group.size > 0
+  spec first = _index * group_size
+  spec is_ready = @is_ready_for_first(_index, _depth + 1, _from, _to, above, old seen)
+  spec is_due = is_ready and @has_first(_index, _depth + 1, _from, _to, is_reached)
+
+  proved require _depth >= 0,
+    @has_node(_index, _depth + 1),
+    identical(group, @levels[_depth][_index])
   claim 0 <= result < group.size
+  claim if is_ready {
+    identical(seen, @plain_fold(_from, start_of(first + result, _depth)))
+  }
+
+  claim if is_due { @has_first(first + result, _depth, _from, _to, is_reached) }
   claim operations() <= 16 and tests() <= 7 except [is_reached]
 
   var k = 0
   if above is some(update) {
     for j in 1..group.size {
-      k += Int(
-        not call_test(
+      invariant 0 <= k < j
+      invariant if is_due {
+        @has_counted_forward(first + k, first + j, _depth, _from, is_reached)
+      }
+
+      proof if is_ready { @befores_are_seen(_index, _depth, j, _from) }
+      proof if is_due {
+        @stays_reached_forward(
+          _from,
+          _to,
           is_reached,
-          algebra.call_combine(seen, algebra.call_apply(update, group.befores[j])),
+          start_of(first + k + 1, _depth),
+          start_of(first + j, _depth),
         )
-      )
+      }
+
+      extended = @algebra.call_combine(seen, @algebra.call_apply(update, group.befores[j]))
+      k += Int(not call_test(is_reached, extended))
     }
 
     // `befores[0]` is the identity, which mustn't be updated.
-    extended = algebra.call_combine(seen, algebra.call_apply(update, group.befores[max(k, 1)]))
+    extended = @algebra.call_combine(seen, @algebra.call_apply(update, group.befores[max(k, 1)]))
     seen = [seen, extended][Int(k > 0)]
   } else {
     for j in 1..group.size {
-      k += Int(not call_test(is_reached, algebra.call_combine(seen, group.befores[j])))
+      invariant 0 <= k < j
+      invariant if is_due {
+        @has_counted_forward(first + k, first + j, _depth, _from, is_reached)
+      }
+
+      proof if is_ready { @befores_are_seen(_index, _depth, j, _from) }
+      proof if is_due {
+        @stays_reached_forward(
+          _from,
+          _to,
+          is_reached,
+          start_of(first + k + 1, _depth),
+          start_of(first + j, _depth),
+        )
+      }
+
+      k += Int(not call_test(is_reached, @algebra.call_combine(seen, group.befores[j])))
     }
 
-    seen = algebra.call_combine(seen, group.befores[k])
+    seen = @algebra.call_combine(seen, group.befores[k])
   }
 
+  proof if is_ready { @befores_are_seen(_index, _depth, k, _from) }
   k
 }
 
@@ -286,22 +382,34 @@ inline fn last_child<S: Owned + Copy, U: Owned + Copy>(
 
 inline fn SegmentTree.scan_forward(
   self,
-  from: Int,
-  to: Int,
+  start: Int,
+  end: Int,
+  _from: Int,
   above: Update?,
   edit seen: Summary,
   is_reached: fn(Summary) -> Bool,
 ) -> Int? {
-  proved require 0 <= from <= to <= @leaves.size
-  claim if result is some(found) { from <= found < to }
-  claim operations() <= scan_cost(above, to - from) except [is_reached]
-  claim tests() <= to - from except [is_reached]
+  spec is_ready = @algebra.is_lawful()
+    and 0 <= _from <= start
+    and @are_items(start, end, above)
+    and identical(old seen, @plain_fold(_from, start))
+  spec is_due = is_ready and not @reaches(_from, start, is_reached)
 
-  for k, item in @leaves[from..to] {
-    invariant operations() <= scan_cost(above, k)
+  proved require 0 <= start <= end <= @leaves.size
+  claim if result is some(found) { start <= found < end }
+  claim if is_ready and result is none { identical(seen, @plain_fold(_from, end)) }
+  claim if is_due { @is_first(result, _from, end, is_reached) }
+  claim operations() <= scan_cost(above, end - start) except [is_reached]
+  claim tests() <= end - start except [is_reached]
 
+  for k, item in @leaves[start..end] {
+    invariant if is_ready { identical(seen, @plain_fold(_from, start + k)) }
+    invariant if is_due { not @reaches(_from, start + k, is_reached) }
+    invariant operations() <= scan_cost(above, k) and tests() <= k
+
+    proof if is_ready { @ranges_join(_from, start + k, start + k + 1) }
     seen = @algebra.call_combine(seen, with_pending(@algebra, above, item))
-    if call_test(is_reached, seen) { return from + k }
+    if call_test(is_reached, seen) { return start + k }
   }
 
   none

@@ -6,7 +6,7 @@
 pub module
 
 part algebra, checker, fold, model, nodes, search, shape, update
-part proofs/closing, proofs/laws, proofs/opening, proofs/reading
+part proofs/closing, proofs/laws, proofs/opening, proofs/reading, proofs/searching
 
 // Each item is a Summary of just itself.
 pub type SegmentTree<Summary: Owned + Copy, Update: Owned + Copy> {
@@ -120,6 +120,14 @@ pub fn SegmentTree.find_first(self, from: Int, to: Int, is_reached: fn(Summary) 
     fails InvalidRange {
   claim succeeds == (0 <= from <= to <= @size())
   claim if succeeds and result is some(index) { from <= index < to }
+  claim if succeeds
+      and @is_valid()
+      and stays_true(from, to, index => is_reached(@plain_fold(from, index + 1))) {
+    every index in from..to {
+      is_reached(@plain_fold(from, index + 1)) == (result is some(first) and first <= index)
+    }
+  }
+
   claim never panics except ["deep recursion"]
   claim if succeeds { operations() <= 11 * height(@size()) + 22 } except [is_reached]
   claim if succeeds { tests() <= 5 * height(@size()) + 15 } except [is_reached]
@@ -128,11 +136,12 @@ pub fn SegmentTree.find_first(self, from: Int, to: Int, is_reached: fn(Summary) 
   proof levels_are_few(@leaves.size, @levels.size)
   check_range(from, to, @size())
   if from == to { return none }
-  if to - from == @size() { return @first_in_all(is_reached) }
+  found = @first_in(from, to, is_reached)
+  proof if @is_valid() and @suits_first(from, to, is_reached) {
+    @first_is_only(found, from, to, is_reached)
+  }
 
-  var seen = @algebra.identity
-  if @can_scan(from, to) { return @scan_forward(from, to, none, edit seen, is_reached) }
-  @first_in_range(@levels.size, 0, from, to, none, edit seen, is_reached)
+  found
 }
 
 // Returns the last index in the range for which `is_reached(fold(index, to))` is true, or none if
