@@ -31,12 +31,29 @@ inline fn SegmentTree.first_in(self, from: Int, to: Int, is_reached: fn(Summary)
   @first_in_range(@levels.size, 0, from, to, none, edit seen, is_reached)
 }
 
-inline fn SegmentTree.last_in_all(self, is_reached: fn(Summary) -> Bool) -> Int? {
-  proved require @leaves.size > 0
-  claim if result is some(found) { 0 <= found < @leaves.size }
+inline fn SegmentTree.last_in(self, from: Int, to: Int, is_reached: fn(Summary) -> Bool) -> Int? {
+  require 0 <= from < to <= @leaves.size
+  claim if result is some(found) { from <= found < to }
+  claim if @is_valid() and @suits_last(from, to, is_reached) {
+    @is_last(result, from, to, is_reached)
+  }
 
-  if not call_test(is_reached, @total) { return none }
-  @last_inside(@levels.size, 0, none, @algebra.identity, is_reached)
+  proof if @is_valid() {
+    @total_folds()
+    if not @is_lazy { @eager_has_items(from, to) }
+  }
+
+  var seen = @algebra.identity
+  if to - from == @leaves.size {
+    if not call_test(is_reached, @total) { return none }
+    return @last_inside(@levels.size, 0, from, to, none, seen, is_reached)
+  }
+
+  if @can_scan(from, to) {
+    return @scan_backward(from, to, to, none, edit seen, is_reached)
+  }
+
+  @last_in_range(@levels.size, 0, from, to, none, edit seen, is_reached)
 }
 
 // Searches the part of a node that's in a range. They have to overlap.
@@ -139,11 +156,20 @@ fn SegmentTree.last_in_range(
   edit seen: Summary,
   is_reached: fn(Summary) -> Bool,
 ) -> Int? {
+  spec entry = min(to, start_of(index + 1, depth))
+  spec exit = max(from, start_of(index, depth))
+  spec is_ready = @is_valid()
+    and identical(above, @algebra.owed(@levels, index, depth))
+    and identical(old seen, @plain_fold(entry, to))
+  spec is_due =
+    is_ready and @suits_last(from, to, is_reached) and not @reaches(entry, to, is_reached)
   spec cuts_near = @cuts_end(index, depth, to)
   spec cuts_far = cuts_start(index, depth, from)
 
   require 0 <= from < to <= @leaves.size, depth <= @levels.size
   proved require node_of(from, depth) <= index <= node_of(to - 1, depth)
+  claim if is_ready and result is none { identical(seen, @plain_fold(exit, to)) }
+  claim if is_due { @is_last(result, exit, to, is_reached) }
   claim if result is some(found) { from <= found < to }
   claim is_cheap_search(
     operations(),
@@ -161,23 +187,40 @@ fn SegmentTree.last_in_range(
   if depth == 0 {
     start = index * block_size
     end = min(to, start + block_size)
-    return @scan_backward(max(from, start), end, above, edit seen, is_reached)
+    proof if is_ready { @block_has_items(index, exit, entry) }
+    return @scan_backward(max(from, start), end, to, above, edit seen, is_reached)
   }
 
   group = @levels[depth - 1][index]
   (first, last) = children_in_range(depth, index, from, to)
   for child in reverse first..=last {
+    spec at = min(max(from, start_of(child + 1, depth - 1)), to)
     spec done = last - child
 
+    invariant if is_ready { identical(seen, @plain_fold(at, to)) }
+    invariant if is_due { not @reaches(at, to, is_reached) }
     invariant operations() <= 2 * done + if cuts_near and done > 0 { 15 * depth + 14 } else { 0 }
     invariant tests() <= done + if cuts_near and done > 0 { 7 * depth + 8 } else { 0 }
 
     pending = group.pendings[slot(child)]
     if @is_covered(depth - 1, child, from, to) {
+      proof if is_ready {
+        @node_is_seen(child, depth - 1)
+        @ranges_join(start_of(child, depth - 1), @end_of(child, depth - 1), to)
+      }
+
       summary = with_pending(@algebra, above, group.summaries[slot(child)])
       extended = @algebra.call_combine(summary, seen)
       if call_test(is_reached, extended) {
-        return @last_inside(depth - 1, child, under(@algebra, pending, above), seen, is_reached)
+        return @last_inside(
+          depth - 1,
+          child,
+          from,
+          to,
+          under(@algebra, pending, above),
+          seen,
+          is_reached,
+        )
       }
 
       seen = extended
@@ -243,12 +286,18 @@ fn SegmentTree.last_inside(
   self,
   depth: Depth,
   index: Size,
+  from: Int,
+  to: Int,
   take pending: Update?,
   take skipped: Summary,
   is_reached: fn(Summary) -> Bool,
 ) -> Int {
+  spec is_ready = @is_ready_for_last(index, depth, from, to, old pending, old skipped)
+  spec is_due = is_ready and @has_last(index, depth, from, to, is_reached)
+
   require depth <= @levels.size
   proved require index <= node_of(@leaves.size - 1, depth)
+  claim if is_due { @is_last(result, from, to, is_reached) }
   claim 0 <= result < @leaves.size and node_of(result, depth) == index
   claim operations() <= 17 * depth + 30 except [is_reached]
   claim tests() <= 7 * depth + 15 except [is_reached]
@@ -261,18 +310,21 @@ fn SegmentTree.last_inside(
     invariant 0 <= node <= node_of(@leaves.size - 1, below)
     invariant start_of(index, depth) <= start_of(node, below)
     invariant start_of(node + 1, below) <= start_of(index + 1, depth)
+    invariant if is_ready { @is_ready_for_last(node, below, from, to, above, seen) }
+    invariant if is_due { @has_last(node, below, from, to, is_reached) }
     invariant operations() <= 17 * (depth - below) and tests() <= 7 * (depth - below)
     invariant if depth == 0 { identical(above, old pending) }
 
     group = @levels[below][node]
-    k = last_child(@algebra, group, above, edit seen, is_reached)
+    k = @last_child(group, node, below, from, to, above, edit seen, is_reached)
     above = under(@algebra, group.pendings[k], above)
     node = node * group_size + k
   }
 
   start = node * block_size
   end = min(start + block_size, @leaves.size)
-  @scan_backward(start + 1, end, above, edit seen, is_reached) else start
+  proof if is_ready { @block_has_items(node, start + 1, end) }
+  @scan_backward(start + 1, end, to, above, edit seen, is_reached) else start
 }
 
 // Returns the first child that makes the test true, and adds those before it to `seen`. It counts
@@ -358,20 +410,65 @@ inline fn SegmentTree.first_child(
   k
 }
 
-inline fn last_child<S: Owned + Copy, U: Owned + Copy>(
-  algebra: Algebra<S, U>,
-  group: Group<S, U>,
-  above: U?,
-  edit seen: S,
-  is_reached: fn(S) -> Bool,
+inline fn SegmentTree.last_child(
+  self,
+  group: Group<Summary, Update>,
+  _index: Int,
+  _depth: Int,
+  _from: Int,
+  _to: Int,
+  above: Update?,
+  edit seen: Summary,
+  is_reached: fn(Summary) -> Bool,
 ) -> Int {
-  proved require group.size > 0
+  spec first = _index * group_size
+  spec is_ready = @is_ready_for_last(_index, _depth + 1, _from, _to, above, old seen)
+  spec is_due = is_ready and @has_last(_index, _depth + 1, _from, _to, is_reached)
+
+  proved require _depth >= 0,
+    @has_node(_index, _depth + 1),
+    identical(group, @levels[_depth][_index])
   claim 0 <= result < group.size
+  claim if is_ready {
+    identical(seen, @plain_fold(@end_of(first + result, _depth), _to))
+  }
+
+  claim if is_due { @has_last(first + result, _depth, _from, _to, is_reached) }
   claim operations() <= 16 and tests() <= 7 except [is_reached]
 
+  prove @end_of(first + group.size - 1, _depth) == @end_of(_index, _depth + 1)
   var k = Int(group.size) - 1, afters = [seen; group_size]
   for j in reverse 1..group.size {
-    seen = algebra.call_combine(with_pending(algebra, above, group.summaries[j]), seen)
+    invariant j - 1 <= k < group.size
+    invariant if is_ready {
+      identical(seen, @plain_fold(@end_of(first + j - 1, _depth), _to))
+        and every child in j - 1..group.size {
+          identical(afters[child], @plain_fold(@end_of(first + child, _depth), _to))
+        }
+    }
+
+    invariant if is_due {
+      @has_counted_backward(first + k, first + j - 2, _depth, _to, is_reached)
+    }
+
+    invariant operations() <= 2 * (group.size - j) and tests() <= group.size - j
+
+    proof if is_ready {
+      @node_is_seen(first + j, _depth)
+      @ranges_join(start_of(first + j, _depth), @end_of(first + j, _depth), _to)
+    }
+
+    proof if is_due {
+      @stays_reached_backward(
+        _from,
+        _to,
+        is_reached,
+        start_of(first + k, _depth),
+        start_of(first + j, _depth),
+      )
+    }
+
+    seen = @algebra.call_combine(with_pending(@algebra, above, group.summaries[j]), seen)
     afters[j - 1] = seen
     k -= Int(not call_test(is_reached, seen))
   }
@@ -417,22 +514,34 @@ inline fn SegmentTree.scan_forward(
 
 inline fn SegmentTree.scan_backward(
   self,
-  from: Int,
-  to: Int,
+  start: Int,
+  end: Int,
+  _to: Int,
   above: Update?,
   edit seen: Summary,
   is_reached: fn(Summary) -> Bool,
 ) -> Int? {
-  proved require 0 <= from <= to <= @leaves.size
-  claim if result is some(found) { from <= found < to }
-  claim operations() <= scan_cost(above, to - from) except [is_reached]
-  claim tests() <= to - from except [is_reached]
+  spec is_ready = @algebra.is_lawful()
+    and end <= _to <= @leaves.size
+    and @are_items(start, end, above)
+    and identical(old seen, @plain_fold(end, _to))
+  spec is_due = is_ready and not @reaches(end, _to, is_reached)
 
-  for k, item in reverse @leaves[from..to] {
-    invariant operations() <= scan_cost(above, to - from - k)
+  proved require 0 <= start <= end <= @leaves.size
+  claim if result is some(found) { start <= found < end }
+  claim if is_ready and result is none { identical(seen, @plain_fold(start, _to)) }
+  claim if is_due { @is_last(result, start, _to, is_reached) }
+  claim operations() <= scan_cost(above, end - start) except [is_reached]
+  claim tests() <= end - start except [is_reached]
 
+  for k, item in reverse @leaves[start..end] {
+    invariant if is_ready { identical(seen, @plain_fold(start + k, _to)) }
+    invariant if is_due { not @reaches(start + k, _to, is_reached) }
+    invariant operations() <= scan_cost(above, end - start - k) and tests() <= end - start - k
+
+    proof if is_ready { @ranges_join(start + k, start + k + 1, _to) }
     seen = @algebra.call_combine(with_pending(@algebra, above, item), seen)
-    if call_test(is_reached, seen) { return from + k }
+    if call_test(is_reached, seen) { return start + k }
   }
 
   none

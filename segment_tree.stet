@@ -150,6 +150,14 @@ pub fn SegmentTree.find_last(self, from: Int, to: Int, is_reached: fn(Summary) -
     fails InvalidRange {
   claim succeeds == (0 <= from <= to <= @size())
   claim if succeeds and result is some(index) { from <= index < to }
+  claim if succeeds
+      and @is_valid()
+      and stays_true(from, to, index => not is_reached(@plain_fold(index, to))) {
+    every index in from..to {
+      is_reached(@plain_fold(index, to)) == (result is some(last) and index <= last)
+    }
+  }
+
   claim never panics except ["deep recursion"]
   claim if succeeds { operations() <= 11 * height(@size()) + 22 } except [is_reached]
   claim if succeeds { tests() <= 5 * height(@size()) + 15 } except [is_reached]
@@ -158,11 +166,12 @@ pub fn SegmentTree.find_last(self, from: Int, to: Int, is_reached: fn(Summary) -
   proof levels_are_few(@leaves.size, @levels.size)
   check_range(from, to, @size())
   if from == to { return none }
-  if to - from == @size() { return @last_in_all(is_reached) }
+  found = @last_in(from, to, is_reached)
+  proof if @is_valid() and @suits_last(from, to, is_reached) {
+    @last_is_only(found, from, to, is_reached)
+  }
 
-  var seen = @algebra.identity
-  if @can_scan(from, to) { return @scan_backward(from, to, none, edit seen, is_reached) }
-  @last_in_range(@levels.size, 0, from, to, none, edit seen, is_reached)
+  found
 }
 
 // Whether it's right, and quickest, to work on a range's leaves directly.

@@ -184,3 +184,101 @@ spec fn SegmentTree.has_counted_forward(
   not @reaches(from, start_of(node, depth), is_reached)
     and (node + 1 == next or @reaches(from, start_of(node + 1, depth), is_reached))
 }
+
+// The rest of this file is the mirror image, for a search from a range's end.
+
+spec fn SegmentTree.suits_last(self, from: Int, to: Int, is_reached: fn(Summary) -> Bool) -> Bool {
+  opaque
+
+  stays_true(from, to, index => not is_reached(@plain_fold(index, to)))
+}
+
+proof fn SegmentTree.stays_reached_backward(
+  self,
+  from: Int,
+  to: Int,
+  is_reached: fn(Summary) -> Bool,
+  near: Int,
+  far: Int,
+) {
+  require @suits_last(from, to, is_reached), from <= far <= near
+  claim if @reaches(near, to, is_reached) { @reaches(far, to, is_reached) }
+
+  unfold @suits_last(from, to, is_reached)
+}
+
+spec fn SegmentTree.is_last(
+  self,
+  found: Int?,
+  start: Int,
+  to: Int,
+  is_reached: fn(Summary) -> Bool,
+) -> Bool {
+  if found is some(index) {
+    not @reaches(index + 1, to, is_reached) and @reaches(index, to, is_reached)
+  } else {
+    not @reaches(start, to, is_reached)
+  }
+}
+
+proof fn SegmentTree.last_is_only(
+  self,
+  found: Int?,
+  from: Int,
+  to: Int,
+  is_reached: fn(Summary) -> Bool,
+) {
+  require @suits_last(from, to, is_reached), @is_last(found, from, to, is_reached)
+  require if found is some(last) { from <= last < to }
+  claim every index in from..to {
+    is_reached(@plain_fold(index, to)) == (found is some(last) and index <= last)
+  } by {
+    stop = found else from - 1
+    if index > stop {
+      @stays_reached_backward(from, to, is_reached, index, stop + 1)
+    } else {
+      @stays_reached_backward(from, to, is_reached, stop, index)
+    }
+  }
+}
+
+spec fn SegmentTree.is_ready_for_last(
+  self,
+  node: Int,
+  depth: Int,
+  from: Int,
+  to: Int,
+  above: Update?,
+  seen: Summary,
+) -> Bool {
+  @is_valid()
+    and 0 <= from <= start_of(node, depth)
+    and @end_of(node, depth) <= to <= @leaves.size
+    and identical(above, @algebra.owed(@levels, node, depth))
+    and identical(seen, @plain_fold(@end_of(node, depth), to))
+}
+
+spec fn SegmentTree.has_last(
+  self,
+  node: Int,
+  depth: Int,
+  from: Int,
+  to: Int,
+  is_reached: fn(Summary) -> Bool,
+) -> Bool {
+  @suits_last(from, to, is_reached)
+    and not @reaches(@end_of(node, depth), to, is_reached)
+    and @reaches(start_of(node, depth), to, is_reached)
+}
+
+spec fn SegmentTree.has_counted_backward(
+  self,
+  node: Int,
+  next: Int,
+  depth: Int,
+  to: Int,
+  is_reached: fn(Summary) -> Bool,
+) -> Bool {
+  not @reaches(@end_of(node, depth), to, is_reached)
+    and (node - 1 == next or @reaches(start_of(node, depth), to, is_reached))
+}
