@@ -334,23 +334,52 @@ proof fn Algebra.opening_updates(
 
   claim @is_plain_update(@items_of(old_leaves, before), from, to, update, @items_of(leaves, after))
 
-  prove every index, item in @items_of(old_leaves, before) {
+  prove every index in 0..leaves.size {
     identical(
       @items_of(leaves, after)[index],
-      @updated(if_between(from - 1, index, to, update), item),
+      @updated(if_between(from - 1, index, to, update), @items_of(old_leaves, before)[index]),
     )
   } by {
-    @owed_after_opening(
+    @opening_updates_item(
       leaves.size,
       before,
       after,
       from,
       to,
       update,
-      index >> block_bits,
-      0,
+      index,
       old_leaves[index],
+      leaves[index],
     )
+  }
+}
+
+proof fn Algebra.opening_updates_item(
+  self,
+  size: Int,
+  before: [Level<Summary, Update>],
+  after: [Level<Summary, Update>],
+  from: Int,
+  to: Int,
+  update: Update,
+  index: Int,
+  old_leaf: Summary,
+  leaf: Summary,
+) {
+  spec block = index >> block_bits
+  spec is_on_path = block == from >> block_bits or block == (to - 1) >> block_bits
+  spec wanted =
+    @updated(if_between(from - 1, index, to, update), @updated(@owed(before, block, 0), old_leaf))
+
+  require @is_lawful(), 0 <= from < to <= size, 0 <= index < size, has_shape(size, before)
+  require @are_opened(before, after, from, to, update, 0)
+  require identical(leaf, if is_on_path { wanted } else { old_leaf })
+
+  claim identical(@updated(@owed(after, block, 0), leaf), wanted)
+
+  @owed_after_opening(size, before, after, from, to, update, block, 0, old_leaf)
+  if not is_on_path {
+    prove (from <= index < to) == (node_of(from, 0) < block < node_of(to - 1, 0))
   }
 }
 
