@@ -42,6 +42,8 @@ pub fn Algebra.check_laws<Summary: Owned + Copy + Equal, Update: Owned + Copy>(
 ) -> Counterexample<Summary, Update>? {
   claim (result is none) == @is_lawful_on(summaries, updates)
   claim if result is some(found) { @is_broken_by(found) }
+  claim if result is some(found) { found.trial.is_drawn_from(summaries, updates) }
+  claim if result is some(found) { @keeps_laws_before(found.trial, summaries, updates) }
 
   @check_identity(summaries)
     else @check_associativity(summaries)
@@ -54,7 +56,11 @@ fn Algebra.check_identity<Summary: Owned + Copy + Equal, Update: Owned + Copy>(
   summaries: [Summary],
 ) -> Counterexample<Summary, Update>? {
   claim (result is none) == @has_identity_on(summaries)
-  claim if result is some(found) { @is_broken_by(found) }
+  claim if result is some(found) {
+    @is_broken_by(found)
+      and found.trial is :left_identity(_) | :right_identity(_)
+      and found.trial.is_drawn_from(summaries, [])
+  }
 
   for a in summaries {
     before = @combine(@identity, a)
@@ -76,7 +82,11 @@ fn Algebra.check_associativity<Summary: Owned + Copy + Equal, Update: Owned + Co
   summaries: [Summary],
 ) -> Counterexample<Summary, Update>? {
   claim (result is none) == @is_associative_on(summaries, summaries, summaries)
-  claim if result is some(found) { @is_broken_by(found) }
+  claim if result is some(found) {
+    @is_broken_by(found)
+      and found.trial is :associativity(_, _, _)
+      and found.trial.is_drawn_from(summaries, [])
+  }
 
   for a in summaries {
     for b in summaries {
@@ -99,7 +109,11 @@ fn Algebra.check_distribution<Summary: Owned + Copy + Equal, Update: Owned + Cop
   updates: [Update],
 ) -> Counterexample<Summary, Update>? {
   claim (result is none) == @distributes_on(updates, summaries, summaries)
-  claim if result is some(found) { @is_broken_by(found) }
+  claim if result is some(found) {
+    @is_broken_by(found)
+      and found.trial is :distribution(_, _, _)
+      and found.trial.is_drawn_from(summaries, updates)
+  }
 
   for u in updates {
     for a in summaries {
@@ -122,7 +136,11 @@ fn Algebra.check_composition<Summary: Owned + Copy + Equal, Update: Owned + Copy
   updates: [Update],
 ) -> Counterexample<Summary, Update>? {
   claim (result is none) == @composes_on(updates, updates, summaries)
-  claim if result is some(found) { @is_broken_by(found) }
+  claim if result is some(found) {
+    @is_broken_by(found)
+      and found.trial is :composition(_, _, _)
+      and found.trial.is_drawn_from(summaries, updates)
+  }
 
   for u in updates {
     for v in updates {
@@ -169,7 +187,9 @@ pub fn Algebra.check_search_test(
   }
 
   claim if result is some(Relapse { reached, added, extended }) {
-    is_reached(reached)
+    is_sample(reached, summaries)
+      and is_sample(added, summaries)
+      and is_reached(reached)
       and not is_reached(extended)
       and identical(
         extended,
@@ -268,4 +288,37 @@ pub spec fn Algebra.is_broken_by<Summary: Owned + Copy + Equal, Update: Owned + 
   }
 
   identical((found.left, found.right), sides) and found.left != found.right
+}
+
+// Whether each of a trial's values is one of the samples.
+pub spec fn Trial.is_drawn_from(self, summaries: [Summary], updates: [Update]) -> Bool {
+  match self {
+    :left_identity(a) | :right_identity(a) => is_sample(a, summaries)
+    :associativity(a, b, c) =>
+      is_sample(a, summaries) and is_sample(b, summaries) and is_sample(c, summaries)
+    :distribution(u, a, b) =>
+      is_sample(u, updates) and is_sample(a, summaries) and is_sample(b, summaries)
+    :composition(u, v, a) =>
+      is_sample(u, updates) and is_sample(v, updates) and is_sample(a, summaries)
+  }
+}
+
+pub spec fn is_sample<T: Owned + Copy>(value: T, samples: [T]) -> Bool {
+  any sample in samples { identical(sample, value) }
+}
+
+// Whether the samples pass each law that comes before a trial's.
+pub spec fn Algebra.keeps_laws_before<Summary: Owned + Copy + Equal, Update: Owned + Copy>(
+  self,
+  trial: Trial<Summary, Update>,
+  summaries: [Summary],
+  updates: [Update],
+) -> Bool {
+  match trial {
+    :left_identity(_) | :right_identity(_) => true
+    :associativity(_, _, _) => @has_identity_on(summaries)
+    :distribution(_, _, _) => @is_lawful_on(summaries, [])
+    :composition(_, _, _) =>
+      @is_lawful_on(summaries, []) and @distributes_on(updates, summaries, summaries)
+  }
 }
