@@ -81,6 +81,10 @@ fn SegmentTree.first_in_range(
   proved require node_of(from, depth) <= index <= node_of(to - 1, depth)
   claim if is_ready and result is none { identical(seen, @plain_fold(from, exit)) }
   claim if is_due { @is_first(result, from, exit, is_reached) }
+  claim before call_test<Summary>(_, folded) {
+    if is_ready { @is_forward_fold(folded, from, to) }
+  } except [is_reached]
+
   claim if result is some(found) { from <= found < to }
   claim is_cheap_search(
     operations(),
@@ -170,6 +174,10 @@ fn SegmentTree.last_in_range(
   proved require node_of(from, depth) <= index <= node_of(to - 1, depth)
   claim if is_ready and result is none { identical(seen, @plain_fold(exit, to)) }
   claim if is_due { @is_last(result, exit, to, is_reached) }
+  claim before call_test<Summary>(_, folded) {
+    if is_ready { @is_backward_fold(folded, from, to) }
+  } except [is_reached]
+
   claim if result is some(found) { from <= found < to }
   claim is_cheap_search(
     operations(),
@@ -253,6 +261,10 @@ fn SegmentTree.first_inside(
   require depth <= @levels.size
   proved require index <= node_of(@leaves.size - 1, depth)
   claim if is_due { @is_first(result, from, to, is_reached) }
+  claim before call_test<Summary>(_, folded) {
+    if is_ready { @is_forward_fold(folded, from, to) }
+  } except [is_reached]
+
   claim 0 <= result < @leaves.size and node_of(result, depth) == index
   claim operations() <= 17 * depth + 30 except [is_reached]
   claim tests() <= 7 * depth + 15 except [is_reached]
@@ -298,6 +310,10 @@ fn SegmentTree.last_inside(
   require depth <= @levels.size
   proved require index <= node_of(@leaves.size - 1, depth)
   claim if is_due { @is_last(result, from, to, is_reached) }
+  claim before call_test<Summary>(_, folded) {
+    if is_ready { @is_backward_fold(folded, from, to) }
+  } except [is_reached]
+
   claim 0 <= result < @leaves.size and node_of(result, depth) == index
   claim operations() <= 17 * depth + 30 except [is_reached]
   claim tests() <= 7 * depth + 15 except [is_reached]
@@ -354,6 +370,10 @@ inline fn SegmentTree.first_child(
   }
 
   claim if is_due { @has_first(first + result, _depth, _from, _to, is_reached) }
+  claim before call_test<Summary>(_, folded) {
+    if is_ready { @is_forward_fold(folded, _from, _to) }
+  } except [is_reached]
+
   claim operations() <= 16 and tests() <= 7 except [is_reached]
 
   var k = 0
@@ -434,6 +454,10 @@ inline fn SegmentTree.last_child(
   }
 
   claim if is_due { @has_last(first + result, _depth, _from, _to, is_reached) }
+  claim before call_test<Summary>(_, folded) {
+    if is_ready { @is_backward_fold(folded, _from, _to) }
+  } except [is_reached]
+
   claim operations() <= 16 and tests() <= 7 except [is_reached]
 
   prove @end_of(first + group.size - 1, _depth) == @end_of(_index, _depth + 1)
@@ -496,6 +520,10 @@ inline fn SegmentTree.scan_forward(
   claim if result is some(found) { start <= found < end }
   claim if is_ready and result is none { identical(seen, @plain_fold(_from, end)) }
   claim if is_due { @is_first(result, _from, end, is_reached) }
+  claim before call_test<Summary>(_, folded) {
+    if is_ready { @is_forward_fold(folded, _from, end) }
+  } except [is_reached]
+
   claim operations() <= scan_cost(above, end - start) except [is_reached]
   claim tests() <= end - start except [is_reached]
 
@@ -531,6 +559,10 @@ inline fn SegmentTree.scan_backward(
   claim if result is some(found) { start <= found < end }
   claim if is_ready and result is none { identical(seen, @plain_fold(start, _to)) }
   claim if is_due { @is_last(result, start, _to, is_reached) }
+  claim before call_test<Summary>(_, folded) {
+    if is_ready { @is_backward_fold(folded, start, _to) }
+  } except [is_reached]
+
   claim operations() <= scan_cost(above, end - start) except [is_reached]
   claim tests() <= end - start except [is_reached]
 

@@ -128,6 +128,10 @@ pub fn SegmentTree.find_first(self, from: Int, to: Int, is_reached: fn(Summary) 
     }
   }
 
+  claim before call_test<Summary>(_, folded) {
+    if @is_valid() { @is_forward_fold(folded, from, to) }
+  } except [is_reached]
+
   claim never panics except ["deep recursion"]
   claim if succeeds { operations() <= 11 * height(@size()) + 22 } except [is_reached]
   claim if succeeds { tests() <= 5 * height(@size()) + 15 } except [is_reached]
@@ -157,6 +161,10 @@ pub fn SegmentTree.find_last(self, from: Int, to: Int, is_reached: fn(Summary) -
       is_reached(@plain_fold(index, to)) == (result is some(last) and index <= last)
     }
   }
+
+  claim before call_test<Summary>(_, folded) {
+    if @is_valid() { @is_backward_fold(folded, from, to) }
+  } except [is_reached]
 
   claim never panics except ["deep recursion"]
   claim if succeeds { operations() <= 11 * height(@size()) + 22 } except [is_reached]
@@ -203,4 +211,14 @@ pub spec fn stays_true(from: Int, to: Int, holds: fn(Int) -> Bool) -> Bool {
       if holds(earlier) { holds(later) }
     }
   }
+}
+
+// Whether a summary is the fold of one or more of a range's items, from its start.
+pub spec fn SegmentTree.is_forward_fold(self, summary: Summary, from: Int, to: Int) -> Bool {
+  any end in from + 1..to + 1 { identical(summary, @plain_fold(from, end)) }
+}
+
+// The same, from its end.
+pub spec fn SegmentTree.is_backward_fold(self, summary: Summary, from: Int, to: Int) -> Bool {
+  any start in from..to { identical(summary, @plain_fold(start, to)) }
 }
