@@ -72,6 +72,21 @@ spec fn Algebra.composes(self) -> Bool {
   }
 }
 
+pub spec fn Algebra.is_identity(self, summary: Summary) -> Bool { identical(summary, @identity) }
+
+pub spec fn Algebra.has_no_identity(self, items: [Summary]) -> Bool {
+  every item in items { not @is_identity(item) }
+}
+
+// Whether the identity only ever comes from identities, as when a summary counts its items.
+pub spec fn Algebra.shows_emptiness(self) -> Bool {
+  every a: Summary {
+    every b: Summary {
+      @is_identity(@combine(a, b)) == (@is_identity(a) and @is_identity(b))
+    } and every u: Update { @is_identity(@apply(u, a)) == @is_identity(a) }
+  }
+}
+
 // The fold of a plain array, one item at a time from the left.
 pub spec fn Algebra.plain_fold(self, items: [Summary]) -> Summary {
   if items.size == 0 { return @identity }

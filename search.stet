@@ -81,6 +81,10 @@ fn SegmentTree.first_in_range(
   proved require node_of(from, depth) <= index <= node_of(to - 1, depth)
   claim if is_ready and result is none { identical(seen, @plain_fold(from, exit)) }
   claim if is_due { @is_first(result, from, exit, is_reached) }
+  claim before Algebra<Summary, Update>.call_apply(_, _, summary) {
+    if @algebra.stores_no_identity(@leaves, @levels) { not @algebra.is_identity(summary) }
+  } except [is_reached]
+
   claim before call_test<Summary>(_, folded) {
     if is_ready { @is_forward_fold(folded, from, to) }
   } except [is_reached]
@@ -174,6 +178,10 @@ fn SegmentTree.last_in_range(
   proved require node_of(from, depth) <= index <= node_of(to - 1, depth)
   claim if is_ready and result is none { identical(seen, @plain_fold(exit, to)) }
   claim if is_due { @is_last(result, exit, to, is_reached) }
+  claim before Algebra<Summary, Update>.call_apply(_, _, summary) {
+    if @algebra.stores_no_identity(@leaves, @levels) { not @algebra.is_identity(summary) }
+  } except [is_reached]
+
   claim before call_test<Summary>(_, folded) {
     if is_ready { @is_backward_fold(folded, from, to) }
   } except [is_reached]

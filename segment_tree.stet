@@ -6,7 +6,7 @@
 pub module
 
 part algebra, checker, fold, model, nodes, search, shape, update
-part proofs/closing, proofs/laws, proofs/opening, proofs/reading, proofs/searching
+part proofs/closing, proofs/identity, proofs/laws, proofs/opening, proofs/reading, proofs/searching
 
 // Each item is a Summary of just itself.
 pub type SegmentTree<Summary: Owned + Copy, Update: Owned + Copy> {
@@ -22,6 +22,9 @@ pub type SegmentTree<Summary: Owned + Copy, Update: Owned + Copy> {
   claim has_shape(@leaves.size, @levels)
   claim every pub method {
     if (old self).is_valid() { @is_valid() }
+  }
+  claim every pub method {
+    if (old self).shows_emptiness() { @shows_emptiness() }
   }
 
 // A range is valid if 0 <= from <= to <= size.
@@ -39,6 +42,7 @@ pub fn SegmentTree.new(
 ) -> SegmentTree<Summary, Update> {
   claim identical(result.items(), old items) and identical(result.algebra, old algebra)
   claim if result.algebra.is_lawful() { result.is_valid() }
+  claim Algebra.call_apply never called
   claim never panics
   claim operations() <= old items.size
 
@@ -58,10 +62,15 @@ pub fn SegmentTree.size(self) -> Int {
 pub fn SegmentTree.get(self, index: Int) -> Summary? {
   claim (result is not none) == (0 <= index < @size())
   claim if @is_valid() { identical(result, @items().get(index)) }
+  claim before Algebra<Summary, Update>.call_apply(_, _, summary) {
+    if @shows_emptiness() { not @algebra.is_identity(summary) }
+  }
+
   claim never panics
   claim operations() <= height(@size())
 
   proof levels_are_few(@leaves.size, @levels.size)
+  proof if @shows_emptiness() { @is_solid() }
   item = try @leaves.get(index)
   @seen_from_root(index, 0, item)
 }
@@ -70,10 +79,15 @@ pub fn SegmentTree.get(self, index: Int) -> Summary? {
 pub fn SegmentTree.fold(self, from: Int, to: Int) -> Summary fails InvalidRange {
   claim succeeds == (0 <= from <= to <= @size())
   claim if succeeds and @is_valid() { identical(result, @plain_fold(from, to)) }
+  claim before Algebra<Summary, Update>.call_apply(_, _, summary) {
+    if @shows_emptiness() { not @algebra.is_identity(summary) }
+  }
+
   claim never panics
   claim operations() <= 4 * height(@size()) + 20
 
   proof levels_are_few(@leaves.size, @levels.size)
+  proof if @shows_emptiness() { @is_solid() }
   check_range(from, to, @size())
   if from == to { return @algebra.identity }
   proof if @is_valid() {
@@ -95,10 +109,15 @@ pub fn SegmentTree.update(edit self, from: Int, to: Int, update: Update) fails I
     @algebra.is_plain_update(old @items(), from, to, update, @items())
   }
 
+  claim before Algebra<Summary, Update>.call_apply(_, _, summary) {
+    if (old self).shows_emptiness() { not (old @algebra).is_identity(summary) }
+  }
+
   claim never panics
   claim operations() <= 25 * height(@size()) + 1
 
   proof levels_are_few(@leaves.size, @levels.size)
+  proof if @shows_emptiness() { @is_solid() }
   check_range(from, to, @size())
   if from == to { return }
   if @can_scan(from, to) {
@@ -132,12 +151,17 @@ pub fn SegmentTree.find_first(self, from: Int, to: Int, is_reached: fn(Summary) 
     if @is_valid() { @is_forward_fold(folded, from, to) }
   } except [is_reached]
 
+  claim before Algebra<Summary, Update>.call_apply(_, _, summary) {
+    if @shows_emptiness() { not @algebra.is_identity(summary) }
+  } except [is_reached]
+
   claim never panics except ["deep recursion"]
   claim if succeeds { operations() <= 11 * height(@size()) + 22 } except [is_reached]
   claim if succeeds { tests() <= 5 * height(@size()) + 15 } except [is_reached]
   claim if fails { operations() == 0 and tests() == 0 } except [is_reached]
 
   proof levels_are_few(@leaves.size, @levels.size)
+  proof if @shows_emptiness() { @is_solid() }
   check_range(from, to, @size())
   if from == to { return none }
   found = @first_in(from, to, is_reached)
@@ -166,12 +190,17 @@ pub fn SegmentTree.find_last(self, from: Int, to: Int, is_reached: fn(Summary) -
     if @is_valid() { @is_backward_fold(folded, from, to) }
   } except [is_reached]
 
+  claim before Algebra<Summary, Update>.call_apply(_, _, summary) {
+    if @shows_emptiness() { not @algebra.is_identity(summary) }
+  } except [is_reached]
+
   claim never panics except ["deep recursion"]
   claim if succeeds { operations() <= 11 * height(@size()) + 22 } except [is_reached]
   claim if succeeds { tests() <= 5 * height(@size()) + 15 } except [is_reached]
   claim if fails { operations() == 0 and tests() == 0 } except [is_reached]
 
   proof levels_are_few(@leaves.size, @levels.size)
+  proof if @shows_emptiness() { @is_solid() }
   check_range(from, to, @size())
   if from == to { return none }
   found = @last_in(from, to, is_reached)
@@ -195,6 +224,12 @@ fn check_range(from: Int, to: Int, size: Int) fails InvalidRange {
 // isn't a claim on all trees, since a program would then have to prove it for its own functions in
 // order to claim anything at all about code that uses one.
 pub spec fn SegmentTree.is_valid(self) -> Bool { @algebra.is_lawful() and @is_sound() }
+
+// Whether the tree is valid, and the fold of some of its items can never be the identity. In such a
+// tree, any identity must be the tree's own.
+pub spec fn SegmentTree.shows_emptiness(self) -> Bool {
+  @is_valid() and @algebra.shows_emptiness() and @algebra.has_no_identity(@items())
+}
 
 // The plain array that the tree stands for. Only claims can use this.
 pub spec fn SegmentTree.items(self) -> [Summary] { @algebra.items_of(@leaves, @levels) }
