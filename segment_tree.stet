@@ -44,6 +44,7 @@ pub fn SegmentTree.new(
   claim if result.algebra.is_lawful() { result.is_valid() }
   claim Algebra.call_apply never called
   claim never panics
+  claim terminates
   claim operations() <= old items.size
 
   (levels, total) = build(algebra, items)
@@ -67,6 +68,7 @@ pub fn SegmentTree.get(self, index: Int) -> Summary? {
   }
 
   claim never panics
+  claim terminates
   claim operations() <= height(@size())
 
   proof levels_are_few(@leaves.size, @levels.size)
@@ -84,6 +86,7 @@ pub fn SegmentTree.fold(self, from: Int, to: Int) -> Summary fails InvalidRange 
   }
 
   claim never panics
+  claim terminates
   claim operations() <= 4 * height(@size()) + 20
 
   proof levels_are_few(@leaves.size, @levels.size)
@@ -114,6 +117,7 @@ pub fn SegmentTree.update(edit self, from: Int, to: Int, update: Update) fails I
   }
 
   claim never panics
+  claim terminates
   claim operations() <= 25 * height(@size()) + 1
 
   proof levels_are_few(@leaves.size, @levels.size)
@@ -156,6 +160,7 @@ pub fn SegmentTree.find_first(self, from: Int, to: Int, is_reached: fn(Summary) 
   } except [is_reached]
 
   claim never panics except ["deep recursion"]
+  claim terminates
   claim if succeeds { operations() <= 11 * height(@size()) + 22 } except [is_reached]
   claim if succeeds { tests() <= 5 * height(@size()) + 15 } except [is_reached]
   claim if fails { operations() == 0 and tests() == 0 } except [is_reached]
@@ -195,6 +200,7 @@ pub fn SegmentTree.find_last(self, from: Int, to: Int, is_reached: fn(Summary) -
   } except [is_reached]
 
   claim never panics except ["deep recursion"]
+  claim terminates
   claim if succeeds { operations() <= 11 * height(@size()) + 22 } except [is_reached]
   claim if succeeds { tests() <= 5 * height(@size()) + 15 } except [is_reached]
   claim if fails { operations() == 0 and tests() == 0 } except [is_reached]
