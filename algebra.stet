@@ -122,3 +122,12 @@ pub spec fn height(size: Int) -> Int {
 
   if size <= 1 { 0 } else { 1 + height((size + 1) / 2) }
 }
+
+// Every limit is in terms of `height`, so a slip in it would loosen them all.
+pub proof fn height_is_logarithm(size: Size) {
+  require size > 1
+  decreases size
+  claim 2.pow(height(size) - 1) < size <= 2.pow(height(size))
+
+  if size > 2 { height_is_logarithm((size + 1) / 2) }
+}

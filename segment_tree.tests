@@ -70,8 +70,7 @@ fn layered(size: Int) -> Sums {
   tree
 }
 
-test "the costliest calls keep to their limits" {
-  set_max_claim_steps(1_000_000_000)
+test "calls give the right answers when an update is pending on every node" {
   size = each(0, 1, 2, 16, 17, 32, 33, 128, 129, 256, 1024, 2048)
   (from, to) = each((0, size), (1, size - 1), (1, size), (0, size - 1), (1, min(size, 33)), (-1, 0))
   var tree = if each(true, false) { layered(size) } else { SegmentTree.new(sums(), numbers(size)) }

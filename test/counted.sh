@@ -3,7 +3,7 @@
 # other way to the caller's functions: it names none of them, and calls no search's test itself.
 set -e
 
-for file in *.stet; do
+for file in *.stet proofs/*.stet; do
   case $file in algebra.stet | checker.stet) continue ;; esac
   code=$(stet doc "$file" --code)
   if echo "$code" | sed 's|//.*||' | grep -E '\b(combine|compose|apply)\b|\bis_reached\('; then

@@ -56,7 +56,7 @@ test "a search of an invalid range is refused" {
 fn plus(left: Int, right: Int) -> Int { left + right }
 fn times(left: Int, right: Int) -> Int { left * right }
 
-// The claims count the calls of the algebra's functions, but not those of the test.
+// The claims count the calls of a helper, and this counts those that arrive.
 test "a search calls its test logarithmically many times" {
   size = 50_001
   height = 16
