@@ -100,11 +100,6 @@ fn fold_blocks<S: Owned + Copy, U: Owned + Copy>(algebra: Algebra<S, U>, items: 
   var totals = List<S>()
   totals.reserve(count)
   for block in 0..count {
-    invariant totals.size == block
-    invariant if algebra.is_lawful() {
-      every b in 0..block { identical(totals[b], algebra.plain_fold(block_in(items, b))) }
-    }
-
     invariant operations() <= min(block * block_size, items.size) - block
 
     totals.push(fold_block(algebra, items, block))
@@ -134,12 +129,7 @@ fn build_level<S: Owned + Copy, U: Owned + Copy>(
   totals.reserve(count)
   for index in 0..count {
     invariant level.size == count and totals.size == index
-    invariant every i in 0..index {
-      level[i].size == min(group_size, summaries.size - i * group_size)
-    }
 
-    invariant every group in level { group.has_nothing_pending() }
-    invariant every i in index..count { identical(level[i], blank) }
     invariant if algebra.is_lawful() {
       every i in 0..index {
         identical(level[i].befores[0], algebra.identity)

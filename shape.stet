@@ -66,7 +66,7 @@ proof fn node_starts(node: Int, item: Int, depth: Int) {
 proof fn node_is_shift(item: Int, depth: Int) {
   require 0 <= depth <= max_levels
   decreases depth
-  claim node_of(item, depth) == item >> (block_bits + depth * group_bits) by { cases depth }
+  claim node_of(item, depth) == item >> (block_bits + depth * group_bits)
 
   if depth > 0 { node_is_shift(item, depth - 1) }
 }
@@ -76,7 +76,7 @@ proof fn levels_are_few(size: Int, level_count: Int) {
   require level_count >= 0, if level_count > 0 { node_of(size - 1, level_count - 1) > 0 }
   claim if level_count > 0 { height(size) >= 3 * level_count + 2 }
   claim if size > 1 { height(size) >= 1 }
-  claim if size > 8 { height(size) >= 4 } by { unfold height(size) 4 }
+  claim if size > 8 { height(size) >= 4 }
 
   if level_count > 0 { height_below(size - 1, level_count - 1) }
 }
@@ -89,10 +89,5 @@ proof fn height_below(item: Int, depth: Int) {
 
   claim height(item + 1) == height(node + 1) + block_bits + depth * group_bits
 
-  if depth == 0 {
-    unfold height(item + 1) 4
-  } else {
-    height_below(item, depth - 1)
-    unfold height(node_of(item, depth - 1) + 1) 3
-  }
+  if depth > 0 { height_below(item, depth - 1) }
 }

@@ -164,6 +164,8 @@ inline fn open_paths<S: Owned + Copy, U: Owned + Copy>(
   var left: U? = none, right: U? = none
   for depth in reverse 0..levels.size {
     invariant has_shape(_items.size, levels)
+
+    // The levels above are done, and those below are untouched.
     invariant algebra.are_opened(old levels, levels, from, to, update, depth)
     invariant identical(
       left,
@@ -268,8 +270,6 @@ inline fn update_children<S: Owned + Copy, U: Owned + Copy>(
   claim operations() <= 2 * max(to - from, 0)
 
   for k in from..to {
-    invariant algebra.are_updated(old group, group, from, k, some(update))
-
     group.summaries[k] = algebra.call_apply(update, group.summaries[k])
     group.pendings[k] = followed_by(algebra, group.pendings[k], update)
   }
@@ -357,9 +357,7 @@ inline fn carry_up<S: Owned + Copy, U: Owned + Copy>(
 
   var a = block_of(from), b = block_of(to - 1), left = left_block, right = right_block
   for depth in 0..levels.size {
-    invariant has_shape(_items.size, levels)
     invariant a == node_of(from, depth) and b == node_of(to - 1, depth)
-    invariant have_same_pendings(old levels, levels)
     invariant if is_ready {
       contents = algebra.contents(_items, levels, depth)
       algebra.are_sound_off_paths(_items, levels, from, to, depth)
@@ -435,8 +433,6 @@ inline fn summarize<S: Owned + Copy, U: Owned + Copy>(
 
   var folded = group.summaries[0]
   for k in 1..group_size {
-    invariant identical(group, Group { ..old group, befores: group.befores })
-    invariant identical(group.befores[0], (old group).befores[0])
     invariant if algebra.is_lawful() {
       identical(folded, algebra.plain_fold(group.summaries[..k])) and every j in 1..k {
         identical(group.befores[j], algebra.plain_fold(group.summaries[..j]))

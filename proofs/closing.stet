@@ -99,9 +99,6 @@ proof fn Algebra.contents_can_change(
 ) {
   require @is_sound_except(level, before, a, b), agree_except(before, after, a, b)
   claim @is_sound_except(level, after, a, b)
-
-  unfold @is_sound_except(level, before, a, b)
-  unfold @is_sound_except(level, after, a, b)
 }
 
 proof fn Algebra.closing_mends(
@@ -118,9 +115,6 @@ proof fn Algebra.closing_mends(
   require identical(right, contents[b]), a == b or identical(left, contents[a])
   require @is_closed(before, after, a, b, left, right)
   claim @is_sound_level(after, contents)
-
-  unfold @is_sound_except(before, contents, a, b)
-  unfold @is_sound_level(after, contents)
 }
 
 // One pass of `carry_up`'s loop.
@@ -160,20 +154,6 @@ proof fn Algebra.closing_step(
   }
 }
 
-proof fn Algebra.same_is_owed(
-  self,
-  before: [Level<Summary, Update>],
-  after: [Level<Summary, Update>],
-  node: Int,
-  depth: Int,
-) {
-  require have_same_pendings(before, after)
-  decreases max(after.size - depth, 0)
-  claim identical(@owed(after, node, depth), @owed(before, node, depth))
-
-  if depth < after.size { @same_is_owed(before, after, node >> group_bits, depth + 1) }
-}
-
 // The items don't depend on the summaries.
 proof fn Algebra.same_items(
   self,
@@ -183,12 +163,6 @@ proof fn Algebra.same_items(
 ) {
   require have_same_pendings(before, after)
   claim identical(@items_of(leaves, after), @items_of(leaves, before))
-
-  prove every index in 0..leaves.size {
-    identical(@items_of(leaves, after)[index], @items_of(leaves, before)[index])
-  } by {
-    @same_is_owed(before, after, index >> block_bits, 0)
-  }
 }
 
 // In a tree with nothing pending, a short update leaves work only on the paths to its ends, once
@@ -237,8 +211,6 @@ proof fn Algebra.short_update_opens(
     if block < first or block > last {
       identical(@block_folds(leaves)[block], @block_folds(old_leaves)[block])
     }
-  } by {
-    prove identical(block_in(leaves, block), block_in(old_leaves, block))
   }
 
   prove every depth, level in after {
@@ -255,15 +227,6 @@ proof fn Algebra.short_update_opens(
     if depth == 0 {
       unfold @is_sound_except(level, @block_folds(leaves), a, b)
       prove @is_sound_except(level, @block_folds(leaves), a, b)
-    } else {
-      unfold @is_sound_except(level, @group_folds(before[depth - 1]), a, b)
-      @contents_can_change(
-        level,
-        @group_folds(before[depth - 1]),
-        @group_folds(after[depth - 1]),
-        a,
-        b,
-      )
     }
   }
 }

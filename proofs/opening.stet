@@ -159,8 +159,6 @@ proof fn Algebra.opening_keeps_the_rest(
   claim @is_sound_except(after, contents, a, b)
 
   unfold @is_sound_level(before, contents)
-  unfold @is_opened(before, after, a, b, left, right, update)
-  unfold @is_sound_except(after, contents, a, b)
   prove every index, group in after {
     every k in 0..group_size {
       node = index * group_size + k
@@ -230,7 +228,6 @@ proof fn Algebra.opening_leaves_paths(
     contents = @contents(old_leaves, before, depth)
     @opening_keeps_the_rest(before[depth], level, contents, a, b, left, right, update)
     if depth > 0 {
-      prove @is_opened_at(before, after[depth - 1], from, to, update, depth - 1)
       prove agree_except(before[depth - 1], after[depth - 1], a, b)
     }
 
@@ -296,8 +293,6 @@ proof fn Algebra.owed_after_opening(
       @updates_compose(@owed(before, node, depth), if_between(a, node, b, update), summary)
     } else {
       prove identical(after[depth][index], before[depth][index])
-      @updates_compose(pending, @owed(before, index, depth + 1), summary)
-      @updates_compose(pending, @owed(after, index, depth + 1), summary)
     }
   }
 }
@@ -378,6 +373,8 @@ proof fn Algebra.opening_updates_item(
   claim identical(@updated(@owed(after, block, 0), leaf), wanted)
 
   @owed_after_opening(size, before, after, from, to, update, block, 0, old_leaf)
+
+  // Any other block is wholly inside the range, or wholly outside it.
   if not is_on_path {
     prove (from <= index < to) == (node_of(from, 0) < block < node_of(to - 1, 0))
   }
@@ -418,12 +415,8 @@ proof fn Algebra.owed_after_top(
 
   index = node >> group_bits
   pending = before[depth][index].pendings[node & (group_size - 1)]
-  if depth + 1 == before.size {
-    @updates_compose(pending, some(update), summary)
-  } else {
+  if depth + 1 < before.size {
     @owed_after_top(size, before, after, update, index, depth + 1, @updated(pending, summary))
-    @updates_compose(pending, @owed(before, index, depth + 1), summary)
-    @updates_compose(pending, @owed(after, index, depth + 1), summary)
   }
 }
 

@@ -135,8 +135,6 @@ proof fn SegmentTree.child_is_sound(self, index: Int, depth: Int, k: Int) {
   claim contents.size == node_of(@leaves.size - 1, depth) + 1
   claim @algebra.is_sound_child(group, k, contents.get(index * group_size + k))
   claim identical(group.befores[k], @algebra.plain_fold(group.summaries[..k]))
-
-  unfold @algebra.is_sound_level(@levels[depth], contents)
 }
 
 // The next three prove each other, by induction on the depth.
@@ -225,7 +223,6 @@ proof fn SegmentTree.children_fold(self, index: Int, depth: Int, from: Int, to: 
   } else {
     @children_fold(index, depth, from, to - 1)
     @child_is_sound(index, depth, to - 1)
-    prove @end_of(last, depth) == @end_of(last - 1, depth)
   }
 }
 

@@ -20,6 +20,7 @@ proof fn SegmentTree.block_has_items(self, block: Int, from: Int, to: Int) {
     to <= min((block + 1) * block_size, @leaves.size)
   claim @are_items(from, to, @algebra.owed(@levels, block, 0))
 
+  // Each leaf is the fold of a run of one.
   prove every index in from..to { @stands_for(@leaves[index], block, 0, index, index + 1) } by {
     @leaves_fold(block, index, index + 1)
   }
@@ -97,11 +98,6 @@ proof fn SegmentTree.stays_reached_forward(
 ) {
   require @suits_first(from, to, is_reached), near <= far <= to
   claim if @reaches(from, near, is_reached) { @reaches(from, far, is_reached) }
-
-  unfold @suits_first(from, to, is_reached)
-  prove if from < near < far and is_reached(@plain_fold(from, (near - 1) + 1)) {
-    is_reached(@plain_fold(from, (far - 1) + 1))
-  }
 }
 
 // Whether `found` is where the test turns true of the folds that start at `from`, or is none
@@ -131,13 +127,6 @@ proof fn SegmentTree.first_is_only(
   require if found is some(first) { from <= first < to }
   claim every index in from..to {
     is_reached(@plain_fold(from, index + 1)) == (found is some(first) and first <= index)
-  } by {
-    stop = found else to
-    if index < stop {
-      @stays_reached_forward(from, to, is_reached, index + 1, stop)
-    } else {
-      @stays_reached_forward(from, to, is_reached, stop + 1, index + 1)
-    }
   }
 }
 
@@ -203,8 +192,6 @@ proof fn SegmentTree.stays_reached_backward(
 ) {
   require @suits_last(from, to, is_reached), from <= far <= near
   claim if @reaches(near, to, is_reached) { @reaches(far, to, is_reached) }
-
-  unfold @suits_last(from, to, is_reached)
 }
 
 spec fn SegmentTree.is_last(
@@ -232,13 +219,6 @@ proof fn SegmentTree.last_is_only(
   require if found is some(last) { from <= last < to }
   claim every index in from..to {
     is_reached(@plain_fold(index, to)) == (found is some(last) and index <= last)
-  } by {
-    stop = found else from - 1
-    if index > stop {
-      @stays_reached_backward(from, to, is_reached, index, stop + 1)
-    } else {
-      @stays_reached_backward(from, to, is_reached, stop, index)
-    }
   }
 }
 
