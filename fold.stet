@@ -39,7 +39,9 @@ fn SegmentTree.fold_start(self, to: Int) -> Summary {
 fn SegmentTree.fold_range(self, from: Int, to: Int) -> Summary {
   require 0 <= from < to <= @leaves.size
   claim if @is_valid() { identical(result, @plain_fold(from, to)) }
-  claim operations() <= if @levels.is_empty() { 15 } else { 10 * @levels.size + 30 }
+  claim if @is_well_formed() {
+    operations() <= if @levels.is_empty() { 15 } else { 10 * @levels.size + 30 }
+  }
 
   var first = block_of(from), last = block_of(to - 1), depth = 0
   if first == last {
@@ -55,7 +57,8 @@ fn SegmentTree.fold_range(self, from: Int, to: Int) -> Summary {
   }
 
   loop {
-    invariant 0 <= depth < @levels.size
+    invariant 0 <= depth <= @levels.size
+    invariant if @is_well_formed() { depth < @levels.size }
     invariant first == node_of(from, depth) and last == node_of(to - 1, depth) and first < last
     invariant if @is_valid() {
       @stands_for(left, first, depth, from, start_of(first + 1, depth))

@@ -65,7 +65,8 @@ spec fn Algebra.group_folds(self, level: [Group<Summary, Update>]) -> [Summary] 
 
 // Whether each summary agrees with what's below it, and only a lazy tree has pending updates.
 spec fn SegmentTree.is_sound(self) -> Bool {
-  @algebra.are_sound(@leaves, @levels)
+  @is_well_formed()
+    and @algebra.are_sound(@leaves, @levels)
     and @algebra.is_total(@total, @leaves, @levels)
     and (@is_lazy or has_nothing_pending(@levels))
 }

@@ -8,7 +8,7 @@ part of segment_tree
 
 inline fn SegmentTree.first_in(self, from: Int, to: Int, is_reached: fn(Summary) -> Bool) -> Int? {
   require 0 <= from < to <= @leaves.size
-  claim if result is some(found) { from <= found < to }
+  claim if @is_well_formed() and result is some(found) { from <= found < to }
   claim if @is_valid() and @suits_first(from, to, is_reached) {
     @is_first(result, from, to, is_reached)
   }
@@ -33,7 +33,7 @@ inline fn SegmentTree.first_in(self, from: Int, to: Int, is_reached: fn(Summary)
 
 inline fn SegmentTree.last_in(self, from: Int, to: Int, is_reached: fn(Summary) -> Bool) -> Int? {
   require 0 <= from < to <= @leaves.size
-  claim if result is some(found) { from <= found < to }
+  claim if @is_well_formed() and result is some(found) { from <= found < to }
   claim if @is_valid() and @suits_last(from, to, is_reached) {
     @is_last(result, from, to, is_reached)
   }
@@ -69,7 +69,9 @@ fn SegmentTree.first_in_range(
 ) -> Int? {
   spec entry = max(from, start_of(index, depth))
   spec exit = min(to, start_of(index + 1, depth))
-  spec is_ready = @is_valid()
+  spec fits = @is_well_formed() and node_of(from, depth) <= index <= node_of(to - 1, depth)
+  spec is_ready = fits
+    and @is_valid()
     and identical(above, @algebra.owed(@levels, index, depth))
     and identical(old seen, @plain_fold(from, entry))
   spec is_due =
@@ -78,26 +80,22 @@ fn SegmentTree.first_in_range(
   spec cuts_far = @cuts_end(index, depth, to)
 
   require 0 <= from < to <= @leaves.size, depth <= @levels.size
-  proved require node_of(from, depth) <= index <= node_of(to - 1, depth)
   claim if is_ready and result is none { identical(seen, @plain_fold(from, exit)) }
   claim if is_due { @is_first(result, from, exit, is_reached) }
   claim before Algebra<Summary, Update>.call_apply(_, _, summary) {
-    if @algebra.stores_no_identity(@leaves, @levels) { not @algebra.is_identity(summary) }
+    if fits and @algebra.stores_no_identity(@leaves, @levels) { not @algebra.is_identity(summary) }
   } except [is_reached]
 
   claim before call_test<Summary>(_, folded) {
     if is_ready { @is_forward_fold(folded, from, to) }
   } except [is_reached]
 
-  claim if result is some(found) { from <= found < to }
-  claim is_cheap_search(
-    operations(),
-    tests(),
-    depth,
-    cuts_near,
-    cuts_far or result is not none,
-  ) except [is_reached]
-  claim if depth == 0 and above is none {
+  claim if fits and result is some(found) { from <= found < to }
+  claim if fits {
+    is_cheap_search(operations(), tests(), depth, cuts_near, cuts_far or result is not none)
+  } except [is_reached]
+
+  claim if fits and depth == 0 and above is none {
     operations() <= to - from and tests() <= to - from
   } except [is_reached]
 
@@ -118,8 +116,11 @@ fn SegmentTree.first_in_range(
 
     invariant if is_ready { identical(seen, @plain_fold(from, at)) }
     invariant if is_due { not @reaches(from, at, is_reached) }
-    invariant operations() <= 2 * done + if cuts_near and done > 0 { 15 * depth + 14 } else { 0 }
-    invariant tests() <= done + if cuts_near and done > 0 { 7 * depth + 8 } else { 0 }
+    invariant if fits {
+      has_climbed = cuts_near and done > 0
+      operations() <= 2 * done + (if has_climbed { 15 * depth + 14 } else { 0 })
+        and tests() <= done + if has_climbed { 7 * depth + 8 } else { 0 }
+    }
 
     pending = group.pendings[slot(child)]
     if @is_covered(depth - 1, child, from, to) {
@@ -166,7 +167,9 @@ fn SegmentTree.last_in_range(
 ) -> Int? {
   spec entry = min(to, start_of(index + 1, depth))
   spec exit = max(from, start_of(index, depth))
-  spec is_ready = @is_valid()
+  spec fits = @is_well_formed() and node_of(from, depth) <= index <= node_of(to - 1, depth)
+  spec is_ready = fits
+    and @is_valid()
     and identical(above, @algebra.owed(@levels, index, depth))
     and identical(old seen, @plain_fold(entry, to))
   spec is_due =
@@ -175,26 +178,22 @@ fn SegmentTree.last_in_range(
   spec cuts_far = cuts_start(index, depth, from)
 
   require 0 <= from < to <= @leaves.size, depth <= @levels.size
-  proved require node_of(from, depth) <= index <= node_of(to - 1, depth)
   claim if is_ready and result is none { identical(seen, @plain_fold(exit, to)) }
   claim if is_due { @is_last(result, exit, to, is_reached) }
   claim before Algebra<Summary, Update>.call_apply(_, _, summary) {
-    if @algebra.stores_no_identity(@leaves, @levels) { not @algebra.is_identity(summary) }
+    if fits and @algebra.stores_no_identity(@leaves, @levels) { not @algebra.is_identity(summary) }
   } except [is_reached]
 
   claim before call_test<Summary>(_, folded) {
     if is_ready { @is_backward_fold(folded, from, to) }
   } except [is_reached]
 
-  claim if result is some(found) { from <= found < to }
-  claim is_cheap_search(
-    operations(),
-    tests(),
-    depth,
-    cuts_near,
-    cuts_far or result is not none,
-  ) except [is_reached]
-  claim if depth == 0 and above is none {
+  claim if fits and result is some(found) { from <= found < to }
+  claim if fits {
+    is_cheap_search(operations(), tests(), depth, cuts_near, cuts_far or result is not none)
+  } except [is_reached]
+
+  claim if fits and depth == 0 and above is none {
     operations() <= to - from and tests() <= to - from
   } except [is_reached]
 
@@ -215,8 +214,11 @@ fn SegmentTree.last_in_range(
 
     invariant if is_ready { identical(seen, @plain_fold(at, to)) }
     invariant if is_due { not @reaches(at, to, is_reached) }
-    invariant operations() <= 2 * done + if cuts_near and done > 0 { 15 * depth + 14 } else { 0 }
-    invariant tests() <= done + if cuts_near and done > 0 { 7 * depth + 8 } else { 0 }
+    invariant if fits {
+      has_climbed = cuts_near and done > 0
+      operations() <= 2 * done + (if has_climbed { 15 * depth + 14 } else { 0 })
+        and tests() <= done + if has_climbed { 7 * depth + 8 } else { 0 }
+    }
 
     pending = group.pendings[slot(child)]
     if @is_covered(depth - 1, child, from, to) {
@@ -263,28 +265,34 @@ fn SegmentTree.first_inside(
   take skipped: Summary,
   is_reached: fn(Summary) -> Bool,
 ) -> Int {
-  spec is_ready = @is_ready_for_first(index, depth, from, to, old pending, old skipped)
+  spec fits = @is_well_formed() and @has_node(index, depth)
+  spec is_ready = fits and @is_ready_for_first(index, depth, from, to, old pending, old skipped)
   spec is_due = is_ready and @has_first(index, depth, from, to, is_reached)
 
   require depth <= @levels.size
-  proved require index <= node_of(@leaves.size - 1, depth)
   claim if is_due { @is_first(result, from, to, is_reached) }
   claim before call_test<Summary>(_, folded) {
     if is_ready { @is_forward_fold(folded, from, to) }
   } except [is_reached]
 
-  claim 0 <= result < @leaves.size and node_of(result, depth) == index
+  claim if fits {
+    0 <= result < @leaves.size and node_of(result, depth) == index
+  }
+
   claim operations() <= 17 * depth + 30 except [is_reached]
   claim tests() <= 7 * depth + 15 except [is_reached]
-  claim if depth == 0 and old pending is none {
+  claim if fits and depth == 0 and old pending is none {
     operations() < @leaves.size and tests() < @leaves.size
   } except [is_reached]
 
   var node = index, above = pending, seen = skipped
   for below in reverse 0..depth {
-    invariant 0 <= node <= node_of(@leaves.size - 1, below)
-    invariant start_of(index, depth) <= start_of(node, below)
-    invariant start_of(node + 1, below) <= start_of(index + 1, depth)
+    invariant if fits {
+      0 <= node <= node_of(@leaves.size - 1, below)
+        and start_of(index, depth) <= start_of(node, below)
+        and start_of(node + 1, below) <= start_of(index + 1, depth)
+    }
+
     invariant if is_ready { @is_ready_for_first(node, below, from, to, above, seen) }
     invariant if is_due { @has_first(node, below, from, to, is_reached) }
     invariant operations() <= 17 * (depth - below) and tests() <= 7 * (depth - below)
@@ -312,28 +320,34 @@ fn SegmentTree.last_inside(
   take skipped: Summary,
   is_reached: fn(Summary) -> Bool,
 ) -> Int {
-  spec is_ready = @is_ready_for_last(index, depth, from, to, old pending, old skipped)
+  spec fits = @is_well_formed() and @has_node(index, depth)
+  spec is_ready = fits and @is_ready_for_last(index, depth, from, to, old pending, old skipped)
   spec is_due = is_ready and @has_last(index, depth, from, to, is_reached)
 
   require depth <= @levels.size
-  proved require index <= node_of(@leaves.size - 1, depth)
   claim if is_due { @is_last(result, from, to, is_reached) }
   claim before call_test<Summary>(_, folded) {
     if is_ready { @is_backward_fold(folded, from, to) }
   } except [is_reached]
 
-  claim 0 <= result < @leaves.size and node_of(result, depth) == index
+  claim if fits {
+    0 <= result < @leaves.size and node_of(result, depth) == index
+  }
+
   claim operations() <= 17 * depth + 30 except [is_reached]
   claim tests() <= 7 * depth + 15 except [is_reached]
-  claim if depth == 0 and old pending is none {
+  claim if fits and depth == 0 and old pending is none {
     operations() < @leaves.size and tests() < @leaves.size
   } except [is_reached]
 
   var node = index, above = pending, seen = skipped
   for below in reverse 0..depth {
-    invariant 0 <= node <= node_of(@leaves.size - 1, below)
-    invariant start_of(index, depth) <= start_of(node, below)
-    invariant start_of(node + 1, below) <= start_of(index + 1, depth)
+    invariant if fits {
+      0 <= node <= node_of(@leaves.size - 1, below)
+        and start_of(index, depth) <= start_of(node, below)
+        and start_of(node + 1, below) <= start_of(index + 1, depth)
+    }
+
     invariant if is_ready { @is_ready_for_last(node, below, from, to, above, seen) }
     invariant if is_due { @has_last(node, below, from, to, is_reached) }
     invariant operations() <= 17 * (depth - below) and tests() <= 7 * (depth - below)
@@ -366,13 +380,11 @@ inline fn SegmentTree.first_child(
   is_reached: fn(Summary) -> Bool,
 ) -> Int {
   spec first = _index * group_size
-  spec is_ready = @is_ready_for_first(_index, _depth + 1, _from, _to, above, old seen)
+  spec fits = @is_group(group, _index, _depth)
+  spec is_ready = fits and @is_ready_for_first(_index, _depth + 1, _from, _to, above, old seen)
   spec is_due = is_ready and @has_first(_index, _depth + 1, _from, _to, is_reached)
 
-  proved require _depth >= 0,
-    @has_node(_index, _depth + 1),
-    identical(group, @levels[_depth][_index])
-  claim 0 <= result < group.size
+  claim if fits { 0 <= result < group.size }
   claim if is_ready {
     identical(seen, @plain_fold(_from, start_of(first + result, _depth)))
   }
@@ -450,13 +462,11 @@ inline fn SegmentTree.last_child(
   is_reached: fn(Summary) -> Bool,
 ) -> Int {
   spec first = _index * group_size
-  spec is_ready = @is_ready_for_last(_index, _depth + 1, _from, _to, above, old seen)
+  spec fits = @is_group(group, _index, _depth)
+  spec is_ready = fits and @is_ready_for_last(_index, _depth + 1, _from, _to, above, old seen)
   spec is_due = is_ready and @has_last(_index, _depth + 1, _from, _to, is_reached)
 
-  proved require _depth >= 0,
-    @has_node(_index, _depth + 1),
-    identical(group, @levels[_depth][_index])
-  claim 0 <= result < group.size
+  claim if fits { 0 <= result < group.size }
   claim if is_ready {
     identical(seen, @plain_fold(@end_of(first + result, _depth), _to))
   }
@@ -468,7 +478,10 @@ inline fn SegmentTree.last_child(
 
   claim operations() <= 16 and tests() <= 7 except [is_reached]
 
-  prove @end_of(first + group.size - 1, _depth) == @end_of(_index, _depth + 1)
+  prove if fits {
+    @end_of(first + group.size - 1, _depth) == @end_of(_index, _depth + 1)
+  }
+
   var k = Int(group.size) - 1, afters = [seen; group_size]
   for j in reverse 1..group.size {
     invariant j - 1 <= k < group.size
@@ -524,7 +537,7 @@ inline fn SegmentTree.scan_forward(
     and identical(old seen, @plain_fold(_from, start))
   spec is_due = is_ready and not @reaches(_from, start, is_reached)
 
-  proved require 0 <= start <= end <= @leaves.size
+  require 0 <= start <= end <= @leaves.size
   claim if result is some(found) { start <= found < end }
   claim if is_ready and result is none { identical(seen, @plain_fold(_from, end)) }
   claim if is_due { @is_first(result, _from, end, is_reached) }
@@ -563,7 +576,7 @@ inline fn SegmentTree.scan_backward(
     and identical(old seen, @plain_fold(end, _to))
   spec is_due = is_ready and not @reaches(end, _to, is_reached)
 
-  proved require 0 <= start <= end <= @leaves.size
+  require 0 <= start <= end <= @leaves.size
   claim if result is some(found) { start <= found < end }
   claim if is_ready and result is none { identical(seen, @plain_fold(start, _to)) }
   claim if is_due { @is_last(result, start, _to, is_reached) }
@@ -611,6 +624,14 @@ inline fn under<S: Owned + Copy, U: Owned + Copy>(
 }
 
 // The rest of this file defines the words that the claims use. None of it is compiled.
+
+// Whether a group is the one at that place in a well-formed tree.
+spec fn SegmentTree.is_group(self, group: Group<Summary, Update>, index: Int, depth: Int) -> Bool {
+  @is_well_formed()
+    and depth >= 0
+    and @has_node(index, depth + 1)
+    and identical(group, @levels[depth][index])
+}
 
 // Whether a node has items before a range's start.
 spec fn cuts_start(index: Int, depth: Int, from: Int) -> Bool { index <= node_of(from - 1, depth) }

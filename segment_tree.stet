@@ -19,7 +19,9 @@ pub type SegmentTree<Summary: Owned + Copy, Update: Owned + Copy> {
   // Until an update of a long range sets this, nothing is pending and the leaves are the items.
   is_lazy: Bool = false,
 } where levels.size <= max_levels
-  claim has_shape(@leaves.size, @levels)
+  claim every pub method {
+    if (old self).is_well_formed() { @is_well_formed() }
+  }
   claim every pub method {
     if (old self).is_valid() { @is_valid() }
   }
@@ -41,6 +43,7 @@ pub fn SegmentTree.new(
   take items: List<Summary>,
 ) -> SegmentTree<Summary, Update> {
   claim identical(result.items(), old items) and identical(result.algebra, old algebra)
+  claim result.is_well_formed()
   claim if result.algebra.is_lawful() { result.is_valid() }
   claim Algebra.call_apply never called
   claim never panics
@@ -67,11 +70,10 @@ pub fn SegmentTree.get(self, index: Int) -> Summary? {
     if @shows_emptiness() { not @algebra.is_identity(summary) }
   }
 
-  claim never panics
   claim terminates
-  claim operations() <= height(@size())
+  claim if @is_well_formed() { operations() <= height(@size()) }
 
-  proof levels_are_few(@leaves.size, @levels.size)
+  proof if @is_well_formed() { levels_are_few(@leaves.size, @levels.size) }
   proof if @shows_emptiness() { @is_solid() }
   item = try @leaves.get(index)
   @seen_from_root(index, 0, item)
@@ -85,11 +87,10 @@ pub fn SegmentTree.fold(self, from: Int, to: Int) -> Summary fails InvalidRange 
     if @shows_emptiness() { not @algebra.is_identity(summary) }
   }
 
-  claim never panics
   claim terminates
-  claim operations() <= 4 * height(@size()) + 20
+  claim if @is_well_formed() { operations() <= 4 * height(@size()) + 20 }
 
-  proof levels_are_few(@leaves.size, @levels.size)
+  proof if @is_well_formed() { levels_are_few(@leaves.size, @levels.size) }
   proof if @shows_emptiness() { @is_solid() }
   check_range(from, to, @size())
   if from == to { return @algebra.identity }
@@ -116,11 +117,10 @@ pub fn SegmentTree.update(edit self, from: Int, to: Int, update: Update) fails I
     if (old self).shows_emptiness() { not (old @algebra).is_identity(summary) }
   }
 
-  claim never panics
   claim terminates
-  claim operations() <= 25 * height(@size()) + 1
+  claim if (old self).is_well_formed() { operations() <= 25 * height(@size()) + 1 }
 
-  proof levels_are_few(@leaves.size, @levels.size)
+  proof if @is_well_formed() { levels_are_few(@leaves.size, @levels.size) }
   proof if @shows_emptiness() { @is_solid() }
   check_range(from, to, @size())
   if from == to { return }
@@ -142,7 +142,7 @@ pub fn SegmentTree.update(edit self, from: Int, to: Int, update: Update) fails I
 pub fn SegmentTree.find_first(self, from: Int, to: Int, is_reached: fn(Summary) -> Bool) -> Int?
     fails InvalidRange {
   claim succeeds == (0 <= from <= to <= @size())
-  claim if succeeds and result is some(index) { from <= index < to }
+  claim if succeeds and @is_well_formed() and result is some(index) { from <= index < to }
   claim if succeeds
       and @is_valid()
       and stays_true(from, to, index => is_reached(@plain_fold(from, index + 1))) {
@@ -159,13 +159,14 @@ pub fn SegmentTree.find_first(self, from: Int, to: Int, is_reached: fn(Summary) 
     if @shows_emptiness() { not @algebra.is_identity(summary) }
   } except [is_reached]
 
-  claim never panics except ["deep recursion"]
   claim terminates
-  claim if succeeds { operations() <= 11 * height(@size()) + 22 } except [is_reached]
-  claim if succeeds { tests() <= 5 * height(@size()) + 15 } except [is_reached]
+  claim if succeeds and @is_well_formed() {
+    operations() <= 11 * height(@size()) + 22 and tests() <= 5 * height(@size()) + 15
+  } except [is_reached]
+
   claim if fails { operations() == 0 and tests() == 0 } except [is_reached]
 
-  proof levels_are_few(@leaves.size, @levels.size)
+  proof if @is_well_formed() { levels_are_few(@leaves.size, @levels.size) }
   proof if @shows_emptiness() { @is_solid() }
   check_range(from, to, @size())
   if from == to { return none }
@@ -182,7 +183,7 @@ pub fn SegmentTree.find_first(self, from: Int, to: Int, is_reached: fn(Summary) 
 pub fn SegmentTree.find_last(self, from: Int, to: Int, is_reached: fn(Summary) -> Bool) -> Int?
     fails InvalidRange {
   claim succeeds == (0 <= from <= to <= @size())
-  claim if succeeds and result is some(index) { from <= index < to }
+  claim if succeeds and @is_well_formed() and result is some(index) { from <= index < to }
   claim if succeeds
       and @is_valid()
       and stays_true(from, to, index => not is_reached(@plain_fold(index, to))) {
@@ -199,13 +200,14 @@ pub fn SegmentTree.find_last(self, from: Int, to: Int, is_reached: fn(Summary) -
     if @shows_emptiness() { not @algebra.is_identity(summary) }
   } except [is_reached]
 
-  claim never panics except ["deep recursion"]
   claim terminates
-  claim if succeeds { operations() <= 11 * height(@size()) + 22 } except [is_reached]
-  claim if succeeds { tests() <= 5 * height(@size()) + 15 } except [is_reached]
+  claim if succeeds and @is_well_formed() {
+    operations() <= 11 * height(@size()) + 22 and tests() <= 5 * height(@size()) + 15
+  } except [is_reached]
+
   claim if fails { operations() == 0 and tests() == 0 } except [is_reached]
 
-  proof levels_are_few(@leaves.size, @levels.size)
+  proof if @is_well_formed() { levels_are_few(@leaves.size, @levels.size) }
   proof if @shows_emptiness() { @is_solid() }
   check_range(from, to, @size())
   if from == to { return none }
@@ -226,9 +228,12 @@ fn check_range(from: Int, to: Int, size: Int) fails InvalidRange {
   if not (0 <= from <= to <= size) { fail InvalidRange { from, to, size } }
 }
 
-// True of every tree whose algebra is lawful: `new` makes it so, and each method keeps it so. It
-// isn't a claim on all trees, since a program would then have to prove it for its own functions in
-// order to claim anything at all about code that uses one.
+// True of every tree: `new` makes it so, and each method keeps it so. It isn't a claim on all
+// trees, since a program would then have to prove this whole package for its own functions in order
+// to claim anything at all about code that uses one.
+pub spec fn SegmentTree.is_well_formed(self) -> Bool { has_shape(@leaves.size, @levels) }
+
+// True in the same way of every tree whose algebra is lawful.
 pub spec fn SegmentTree.is_valid(self) -> Bool { @algebra.is_lawful() and @is_sound() }
 
 // Whether the tree is valid, and the fold of some of its items can never be the identity. In such a

@@ -15,19 +15,22 @@ fn update_items<S: Owned + Copy, U: Owned + Copy>(
   to: Int,
   update: U,
 ) -> S {
-  spec is_ready = algebra.is_lawful()
+  spec fits = has_shape(old items.size, old levels)
+  spec is_ready = fits
+    and algebra.is_lawful()
     and algebra.are_sound(old items, old levels)
     and has_nothing_pending(old levels)
 
   require 0 <= from < to <= items.size, to - from <= short_range, levels.size <= max_levels
-  proved require has_shape(items.size, levels)
-  claim items.size == old items.size and has_shape(items.size, levels)
+  claim if fits { has_shape(items.size, levels) }
   claim if is_ready {
     algebra.is_update(old items, old levels, from, to, update, items, levels, result)
       and has_nothing_pending(levels)
   }
 
-  claim operations() <= if levels.is_empty() { 2 * items.size - 1 } else { 14 * levels.size + 77 }
+  claim if fits {
+    operations() <= if levels.is_empty() { 2 * items.size - 1 } else { 14 * levels.size + 77 }
+  }
 
   for edit item in items[from..to] { item = algebra.call_apply(update, item) }
 
@@ -59,11 +62,11 @@ fn update_all<S: Owned + Copy, U: Owned + Copy>(
   edit levels: [Level<S, U>],
   update: U,
 ) -> S {
-  spec is_ready = algebra.is_lawful() and algebra.are_sound(_items, old levels)
+  spec fits = has_shape(_items.size, old levels)
+  spec is_ready = fits and algebra.is_lawful() and algebra.are_sound(_items, old levels)
 
   require not levels.is_empty()
-  proved require has_shape(_items.size, levels)
-  claim has_shape(_items.size, levels)
+  claim if fits { has_shape(_items.size, levels) }
   claim if is_ready {
     algebra.is_update(_items, old levels, 0, _items.size, update, _items, levels, result)
   }
@@ -95,16 +98,18 @@ fn update_range<S: Owned + Copy, U: Owned + Copy>(
   to: Int,
   update: U,
 ) -> S {
-  spec is_ready = algebra.is_lawful() and algebra.are_sound(old items, old levels)
+  spec fits = has_shape(old items.size, old levels)
+  spec is_ready = fits and algebra.is_lawful() and algebra.are_sound(old items, old levels)
 
   require 0 <= from < to <= items.size, levels.size <= max_levels
-  proved require has_shape(items.size, levels)
-  claim items.size == old items.size and has_shape(items.size, levels)
+  claim if fits { has_shape(items.size, levels) }
   claim if is_ready {
     algebra.is_update(old items, old levels, from, to, update, items, levels, result)
   }
 
-  claim operations() <= if levels.is_empty() { 2 * items.size - 1 } else { 74 * levels.size + 34 }
+  claim if fits {
+    operations() <= if levels.is_empty() { 2 * items.size - 1 } else { 74 * levels.size + 34 }
+  }
 
   first = block_of(from)
   last = block_of(to - 1)
@@ -153,30 +158,39 @@ inline fn open_paths<S: Owned + Copy, U: Owned + Copy>(
 ) -> (U?, U?) {
   spec first = block_of(from)
   spec last = block_of(to - 1)
+  spec fits = has_shape(_items.size, old levels) and 0 <= from < to <= _items.size
 
-  proved require has_shape(_items.size, levels), 0 <= from < to <= _items.size
-  claim has_shape(_items.size, levels)
-  claim algebra.are_opened(old levels, levels, from, to, update, 0)
-  claim identical(result.0, if first == last { none } else { algebra.owed(old levels, first, 0) })
-  claim identical(result.1, algebra.owed(old levels, last, 0))
-  claim operations() <= max(60 * levels.size - 32, 0)
+  claim if fits { has_shape(_items.size, levels) }
+  claim if fits {
+    algebra.are_opened(old levels, levels, from, to, update, 0)
+      and identical(result.0, if first == last { none } else { algebra.owed(old levels, first, 0) })
+      and identical(result.1, algebra.owed(old levels, last, 0))
+  }
+
+  claim if fits { operations() <= max(60 * levels.size - 32, 0) }
 
   var left: U? = none, right: U? = none
   for depth in reverse 0..levels.size {
-    invariant has_shape(_items.size, levels)
+    invariant if fits { has_shape(_items.size, levels) }
 
     // The levels above are done, and those below are untouched.
-    invariant algebra.are_opened(old levels, levels, from, to, update, depth)
-    invariant identical(
-      left,
-      if node_of(from, depth) == node_of(to - 1, depth) {
-        none
-      } else {
-        algebra.owed(old levels, node_of(from, depth), depth)
-      },
-    )
-    invariant identical(right, algebra.owed(old levels, node_of(to - 1, depth), depth))
-    invariant operations() <= max(60 * (levels.size - depth) - 32, 0)
+    invariant if fits {
+      algebra.are_opened(old levels, levels, from, to, update, depth)
+    }
+
+    invariant if fits {
+      identical(right, algebra.owed(old levels, node_of(to - 1, depth), depth))
+        and identical(
+          left,
+          if node_of(from, depth) == node_of(to - 1, depth) {
+            none
+          } else {
+            algebra.owed(old levels, node_of(from, depth), depth)
+          },
+        )
+    }
+
+    invariant if fits { operations() <= max(60 * (levels.size - depth) - 32, 0) }
 
     a = ancestor(from, depth)
     b = ancestor(to - 1, depth)
@@ -199,22 +213,28 @@ inline fn open_level<S: Owned + Copy, U: Owned + Copy>(
 ) {
   spec left_pending = (old level)[parent(a)].pendings[slot(a)]
   spec right_pending = (old level)[parent(b)].pendings[slot(b)]
+  spec fits = slot(b) < (old level)[parent(b)].size
+    and (parent(a) == parent(b) or (old level)[parent(a)].size == group_size)
 
-  proved require 0 <= a <= b < level.size * group_size
-  proved require slot(b) < level[parent(b)].size
-  proved require parent(a) == parent(b) or level[parent(a)].size == group_size
+  require 0 <= a <= b < level.size * group_size
   claim level.size == old level.size
     and every index, each in level { each.size == (old level)[index].size }
-  claim algebra.is_opened(old level, level, a, b, old left, old right, update)
-  claim identical(right, algebra.in_turn(right_pending, old right))
-  claim identical(
-    left,
-    if a == b {
-      old left
-    } else {
-      algebra.in_turn(left_pending, if parent(a) == parent(b) { old right } else { old left })
-    },
-  )
+  claim if fits {
+    algebra.is_opened(old level, level, a, b, old left, old right, update)
+  }
+
+  claim if fits {
+    identical(right, algebra.in_turn(right_pending, old right))
+      and identical(
+        left,
+        if a == b {
+          old left
+        } else {
+          algebra.in_turn(left_pending, if parent(a) == parent(b) { old right } else { old left })
+        },
+      )
+  }
+
   claim operations() <= if parent(a) == parent(b) { 28 } else { 60 }
 
   edit group = level[parent(b)]
@@ -341,13 +361,14 @@ inline fn carry_up<S: Owned + Copy, U: Owned + Copy>(
   take right_block: S,
 ) -> S {
   spec blocks = algebra.block_folds(_items)
-  spec is_ready = algebra.is_lawful()
+  spec fits = has_shape(_items.size, old levels) and 0 <= from < to <= _items.size
+  spec is_ready = fits
+    and algebra.is_lawful()
     and algebra.are_sound_off_paths(_items, old levels, from, to, 0)
     and identical(old right_block, blocks[block_of(to - 1)])
     and (block_of(from) == block_of(to - 1) or identical(old left_block, blocks[block_of(from)]))
 
-  proved require has_shape(_items.size, levels), 0 <= from < to <= _items.size
-  claim has_shape(_items.size, levels)
+  claim if fits { has_shape(_items.size, levels) }
   claim have_same_pendings(old levels, levels)
   claim if is_ready {
     algebra.are_sound(_items, levels) and algebra.is_total(result, _items, levels)
@@ -389,7 +410,7 @@ inline fn close_level<S: Owned + Copy, U: Owned + Copy>(
   edit left: S,
   edit right: S,
 ) {
-  proved require 0 <= a <= b < level.size * group_size
+  require 0 <= a <= b < level.size * group_size
   claim level.size == old level.size
     and every index, each in level { each.size == (old level)[index].size }
   claim every index, each in level { identical(each.pendings, (old level)[index].pendings) }

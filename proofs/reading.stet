@@ -94,7 +94,7 @@ proof fn SegmentTree.summary_rises(
 ) {
   spec pending = @group_of(node, depth).pendings[node & (group_size - 1)]
 
-  require @algebra.is_lawful(), @has_node(node, depth), depth < @levels.size
+  require @is_valid(), @has_node(node, depth), depth < @levels.size
   require @stands_for(summary, node, depth, from, to)
 
   claim @stands_for(@algebra.updated(pending, summary), node >> group_bits, depth + 1, from, to)
