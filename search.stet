@@ -424,6 +424,7 @@ inline fn SegmentTree.first_child(
     seen = [seen, extended][Int(k > 0)]
   } else {
     for j in 1..group.size {
+      // The same loop as above, with no update to apply.
       invariant 0 <= k < j
       invariant if is_due {
         @has_counted_forward(first + k, first + j, _depth, _from, is_reached)

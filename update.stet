@@ -171,8 +171,6 @@ inline fn open_paths<S: Owned + Copy, U: Owned + Copy>(
 
   var left: U? = none, right: U? = none
   for depth in reverse 0..levels.size {
-    invariant if fits { has_shape(_items.size, levels) }
-
     // The levels above are done, and those below are untouched.
     invariant if fits {
       algebra.are_opened(old levels, levels, from, to, update, depth)

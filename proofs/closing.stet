@@ -224,9 +224,6 @@ proof fn Algebra.short_update_opens(
     a = node_of(from, depth)
     b = node_of(to - 1, depth)
     unfold @is_sound_level(before[depth], @contents(old_leaves, before, depth))
-    if depth == 0 {
-      unfold @is_sound_except(level, @block_folds(leaves), a, b)
-      prove @is_sound_except(level, @block_folds(leaves), a, b)
-    }
+    if depth == 0 { prove @is_sound_except(level, @block_folds(leaves), a, b) }
   }
 }

@@ -40,8 +40,6 @@ proof fn SegmentTree.summary_is_solid(
   require @shows_emptiness(), @stands_for(summary, node, depth, from, to)
   claim not @algebra.is_identity(summary)
 
-  unfold @stands_for(summary, node, depth, from, to)
-
   // Updates would leave the identity as it is, but this summary becomes a fold of some items.
   @algebra.fold_is_solid(@items()[from..to])
 }
