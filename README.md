@@ -71,27 +71,48 @@ The tree doesn't check any of that, and gives wrong answers if it's false. So tr
 **Passing proves nothing beyond those samples.**
 
 ## Demos
-demo/ is a project to start from. bookings.stet finds the first day over capacity, table_view.stet resizes rows and finds the one at a scroll offset, large.stet times a million items, and the two loads above print their own times. From this folder:
+demo/ is a project to start from. bookings.stet finds the first day over capacity, table_view.stet resizes rows and finds the one at a scroll offset, large.stet times a million items, and the two loads above print their own times. dike.stet and ledger.stet rest claims of their own on the package's. From this folder:
 
     cp -r demo ../tree_demo && package=$PWD && cd ../tree_demo
     stet add "$package" acme/segment_tree
     stet build table_view.stet -o table_view && ./table_view
 
 ## What's proved
+For any functions that obey the laws on all values:
+- A new tree stands for the array that it was given, and an update changes that array just as a plain loop over the range would.
+- `get` and `fold` give what that array would, element by element.
+- If a search's test stays true along the range, the search gives the place where a plain scan would stop, and none only if there isn't one.
+- A search only tries its test on the fold of one or more of its range's items, from the end that it starts at. So it never tests an empty fold.
+- The tree never applies an update to an identity of its own. This is proved where the two can be told apart: no item is the identity, and `combine` and `apply` give the identity exactly when all of the summaries that they're given are it. That's so of a summary that counts its items.
+
 For any functions at all:
 - A range is refused exactly when it's invalid, and a refused update changes nothing.
-- A new tree stores the items that it was given, and an update never changes the size or the algebra.
-- `get` returns none exactly when there's no such position.
-- The checkers return none exactly when the samples pass, and what they return really does break its law.
+- An update never changes the size or the algebra, and `get` returns none exactly when there's no such position.
+- A search's answer is inside its range, even if its test doesn't stay true.
+- Each call keeps to the table's count, and a search calls its test at most 5h + 15 times. The counts are of the four helpers through which the tree calls your functions.
+- Each of the tree's calls ends, and `new`, `get`, `fold` and `update` don't panic.
+- The checkers return none exactly when the samples pass. What they return is made of your samples, and really does break its law. `check_laws` reports the first law in the table that your samples break.
 
-The proofs are checked with Int as the summary and update types, and with unknown functions that are taken to return. They say nothing about a function that panics, as `+` does when it overflows. A claim in your program that relies on them is proved again for your functions, and is refused if those could panic.
+The proofs are checked with Int as the summary and update types, and with unknown functions that are taken to return. They say nothing about a function that panics, as `+` does when it overflows.
+
+`stet prove -v` calls some of these claims weak, because it can't try laws about all values on sample trees. The proofs do refuse a method that skips its work.
+
+### Relying on them
+A claim in your program that relies on the package's is proved again for your types and functions. The claims start from three conditions, which `new` establishes and each method keeps:
+
+| Condition | `new` gives it | It's needed for |
+|-|-|-|
+| `tree.is_well_formed()` | Always | The counts, that a search stays in its range, and that a call doesn't panic |
+| `tree.is_valid()` | If `algebra.is_lawful()` | The answers, which are stated in terms of `tree.items()` and `tree.plain_fold(from, to)` |
+| `tree.shows_emptiness()` | If also `algebra.shows_emptiness()`, and no item is the identity | That no update is applied to the identity |
+
+demo/dike.stet shows how to rely on the answers. If your functions could panic, expect a claim about an answer to be refused. You can still rely on the size and on which ranges are refused, as demo/ledger.stet does, though that can take a minute to prove the first time. Your own claims can't name the helpers that the counts are of.
 
 ## What's only tested
 A claim in your program can't rely on any of these.
-- **That `get`, `fold`, `update` and the searches give a plain array's answers,** for functions that obey the laws. The tests compare the two on lists of words and on hashes of up to 8,193 items under generated steps, and on a million sums.
-- That a tree stays valid (`is_valid`), and that a search's answer is inside its range.
-- The table's counts, which are of the three helpers through which the tree calls your algebra.
-- That a search calls its test at most 5h + 15 times, and that the tree never applies an update to an identity of its own.
-- Which counterexample comes first, and the wording of messages.
+- That the tree calls your functions only through those four helpers. test/counted.sh reads the code for other calls, and two tests count the calls that arrive.
+- Other types, by comparing the tree with a plain array: lists of words and hashes of up to 8,193 items under generated steps, and a million sums.
+- That no update is applied to the identity of other algebras, such as a maximum whose identity is the lowest Int.
+- Which counterexample of a law comes first, and the wording of messages.
 
-The tree's own indexes and arithmetic are checked at run time where they aren't proved.
+`stet add` reports 18 guards that are checked at run time. Those in `new`, `get`, `fold` and `update` are proved never to fail. The nine in the searches aren't, so that a search doesn't panic is only tested.
