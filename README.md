@@ -90,12 +90,14 @@ For any functions at all:
 - An update never changes the size or the algebra, and `get` returns none exactly when there's no such position.
 - A search's answer is inside its range, even if its test doesn't stay true.
 - Each call keeps to the table's count, and a search calls its test at most 5h + 15 times. The counts are of the four helpers through which the tree calls your functions.
-- Each of the tree's calls ends, and `new`, `get`, `fold` and `update` don't panic.
+- Each of the tree's calls ends, and doesn't panic. That leaves out running out of stack in a search, which recurses once for each level of the tree.
 - The checkers return none exactly when the samples pass. What they return is made of your samples, and really does break its law. `check_laws` reports the first law in the table that your samples break.
 
 The proofs are checked with Int as the summary and update types, and with unknown functions that are taken to return. They say nothing about a function that panics, as `+` does when it overflows.
 
 `stet prove -v` calls some of these claims weak, because it can't try laws about all values on sample trees. The proofs do refuse a method that skips its work.
+
+`stet add` reports nine guards and one call of `panic`. No tree that `new` made can fail those guards or reach that call, and that's proved.
 
 ### Relying on them
 A claim in your program that relies on the package's is proved again for your types and functions. The claims start from three conditions, which `new` establishes and each method keeps:
@@ -114,5 +116,3 @@ A claim in your program can't rely on any of these.
 - Other types, by comparing the tree with a plain array: lists of words and hashes of up to 8,193 items under generated steps, and a million sums.
 - That no update is applied to the identity of other algebras, such as a maximum whose identity is the lowest Int.
 - Which counterexample of a law comes first, and the wording of messages.
-
-`stet add` reports 18 guards that are checked at run time. Those in `new`, `get`, `fold` and `update` are proved never to fail. The nine in the searches aren't, so that a search doesn't panic is only tested.

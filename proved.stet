@@ -1,7 +1,6 @@
 // These calls never panic on a well-formed tree, so none of the guards that remain in them can
 // fail. The claims can't be on the methods, which would need a `proved require` for each caller to
-// prove. The searches aren't here, since the prover can't carry the condition through their
-// recursion.
+// prove. The searches make theirs by way of `left_the_tree`.
 import ./segment_tree { SegmentTree }
 
 pub fn get_never_panics(tree: SegmentTree<Int, Int>, index: Int) -> Int? {

@@ -90,6 +90,7 @@ fn SegmentTree.first_in_range(
     if is_ready { @is_forward_fold(folded, from, to) }
   } except [is_reached]
 
+  claim if fits { left_the_tree never called } except [is_reached]
   claim if fits and result is some(found) { from <= found < to }
   claim if fits {
     is_cheap_search(operations(), tests(), depth, cuts_near, cuts_far or result is not none)
@@ -108,7 +109,7 @@ fn SegmentTree.first_in_range(
     return @scan_forward(max(from, start), end, from, above, edit seen, is_reached)
   }
 
-  group = @levels[depth - 1][index]
+  group = @levels[depth - 1].get(index) else left_the_tree()
   (first, last) = children_in_range(depth, index, from, to)
   for child in first..=last {
     spec at = min(max(from, start_of(child, depth - 1)), to)
@@ -188,6 +189,7 @@ fn SegmentTree.last_in_range(
     if is_ready { @is_backward_fold(folded, from, to) }
   } except [is_reached]
 
+  claim if fits { left_the_tree never called } except [is_reached]
   claim if fits and result is some(found) { from <= found < to }
   claim if fits {
     is_cheap_search(operations(), tests(), depth, cuts_near, cuts_far or result is not none)
@@ -206,7 +208,7 @@ fn SegmentTree.last_in_range(
     return @scan_backward(max(from, start), end, to, above, edit seen, is_reached)
   }
 
-  group = @levels[depth - 1][index]
+  group = @levels[depth - 1].get(index) else left_the_tree()
   (first, last) = children_in_range(depth, index, from, to)
   for child in reverse first..=last {
     spec at = min(max(from, start_of(child + 1, depth - 1)), to)
@@ -275,6 +277,7 @@ fn SegmentTree.first_inside(
     if is_ready { @is_forward_fold(folded, from, to) }
   } except [is_reached]
 
+  claim if fits { left_the_tree never called } except [is_reached]
   claim if fits {
     0 <= result < @leaves.size and node_of(result, depth) == index
   }
@@ -298,7 +301,7 @@ fn SegmentTree.first_inside(
     invariant operations() <= 17 * (depth - below) and tests() <= 7 * (depth - below)
     invariant if depth == 0 { identical(above, old pending) }
 
-    group = @levels[below][node]
+    group = @levels[below].get(node) else left_the_tree()
     k = @first_child(group, node, below, from, to, above, edit seen, is_reached)
     above = under(@algebra, group.pendings[k], above)
     node = node * group_size + k
@@ -330,6 +333,7 @@ fn SegmentTree.last_inside(
     if is_ready { @is_backward_fold(folded, from, to) }
   } except [is_reached]
 
+  claim if fits { left_the_tree never called } except [is_reached]
   claim if fits {
     0 <= result < @leaves.size and node_of(result, depth) == index
   }
@@ -353,7 +357,7 @@ fn SegmentTree.last_inside(
     invariant operations() <= 17 * (depth - below) and tests() <= 7 * (depth - below)
     invariant if depth == 0 { identical(above, old pending) }
 
-    group = @levels[below][node]
+    group = @levels[below].get(node) else left_the_tree()
     k = @last_child(group, node, below, from, to, above, edit seen, is_reached)
     above = under(@algebra, group.pendings[k], above)
     node = node * group_size + k
@@ -519,7 +523,7 @@ inline fn SegmentTree.last_child(
     k -= Int(not call_test(is_reached, seen))
   }
 
-  seen = copy afters[k]
+  seen = copy afters.get(k) else left_the_tree()
   k
 }
 
@@ -538,7 +542,7 @@ inline fn SegmentTree.scan_forward(
     and identical(old seen, @plain_fold(_from, start))
   spec is_due = is_ready and not @reaches(_from, start, is_reached)
 
-  require 0 <= start <= end <= @leaves.size
+  claim if 0 <= start <= end <= @leaves.size { left_the_tree never called } except [is_reached]
   claim if result is some(found) { start <= found < end }
   claim if is_ready and result is none { identical(seen, @plain_fold(_from, end)) }
   claim if is_due { @is_first(result, _from, end, is_reached) }
@@ -549,7 +553,8 @@ inline fn SegmentTree.scan_forward(
   claim operations() <= scan_cost(above, end - start) except [is_reached]
   claim tests() <= end - start except [is_reached]
 
-  for k, item in @leaves[start..end] {
+  run = @leaves.slice(start, end) else left_the_tree()
+  for k, item in run {
     invariant if is_ready { identical(seen, @plain_fold(_from, start + k)) }
     invariant if is_due { not @reaches(_from, start + k, is_reached) }
     invariant operations() <= scan_cost(above, k) and tests() <= k
@@ -577,7 +582,7 @@ inline fn SegmentTree.scan_backward(
     and identical(old seen, @plain_fold(end, _to))
   spec is_due = is_ready and not @reaches(end, _to, is_reached)
 
-  require 0 <= start <= end <= @leaves.size
+  claim if 0 <= start <= end <= @leaves.size { left_the_tree never called } except [is_reached]
   claim if result is some(found) { start <= found < end }
   claim if is_ready and result is none { identical(seen, @plain_fold(start, _to)) }
   claim if is_due { @is_last(result, start, _to, is_reached) }
@@ -588,7 +593,8 @@ inline fn SegmentTree.scan_backward(
   claim operations() <= scan_cost(above, end - start) except [is_reached]
   claim tests() <= end - start except [is_reached]
 
-  for k, item in reverse @leaves[start..end] {
+  run = @leaves.slice(start, end) else left_the_tree()
+  for k, item in reverse run {
     invariant if is_ready { identical(seen, @plain_fold(start + k, _to)) }
     invariant if is_due { not @reaches(start + k, _to, is_reached) }
     invariant operations() <= scan_cost(above, end - start - k) and tests() <= end - start - k
@@ -622,6 +628,12 @@ inline fn under<S: Owned + Copy, U: Owned + Copy>(
   above: U?,
 ) -> U? {
   if above is some(later) { followed_by(algebra, own, later) } else { own }
+}
+
+// A search's only way to panic. Having a name lets the claims say that a well-formed tree never
+// gets here, which the prover can't show of a plain guard inside a recursion.
+fn left_the_tree() -> never {
+  panic("a search only visits nodes and items that the tree has")
 }
 
 // The rest of this file defines the words that the claims use. None of it is compiled.

@@ -159,6 +159,8 @@ pub fn SegmentTree.find_first(self, from: Int, to: Int, is_reached: fn(Summary) 
     if @shows_emptiness() { not @algebra.is_identity(summary) }
   } except [is_reached]
 
+  claim never panics except [left_the_tree, "deep recursion"]
+  claim if @is_well_formed() { left_the_tree never called } except [is_reached]
   claim terminates
   claim if succeeds and @is_well_formed() {
     operations() <= 11 * height(@size()) + 22 and tests() <= 5 * height(@size()) + 15
@@ -200,6 +202,8 @@ pub fn SegmentTree.find_last(self, from: Int, to: Int, is_reached: fn(Summary) -
     if @shows_emptiness() { not @algebra.is_identity(summary) }
   } except [is_reached]
 
+  claim never panics except [left_the_tree, "deep recursion"]
+  claim if @is_well_formed() { left_the_tree never called } except [is_reached]
   claim terminates
   claim if succeeds and @is_well_formed() {
     operations() <= 11 * height(@size()) + 22 and tests() <= 5 * height(@size()) + 15
