@@ -92,6 +92,7 @@ For any functions at all:
 - Each call keeps to the table's count, and a search calls its test at most 5h + 15 times. The counts are of the four helpers through which the tree calls your functions.
 - Each of the tree's calls ends, and doesn't panic. That leaves out running out of stack in a search, which recurses once for each level of the tree.
 - The checkers return none exactly when the samples pass. What they return is made of your samples, and really does break its law. `check_laws` reports the first law in the table that your samples break.
+- `check_laws` tries exactly the laws that the tree's answers rest on. Lawful functions pass on any samples, and others fail on some.
 
 The proofs are checked with Int as the summary and update types, and with unknown functions that are taken to return. They say nothing about a function that panics, as `+` does when it overflows.
 

@@ -1,7 +1,30 @@
+// Claims about the package that don't belong on any one of its functions.
+import ./segment_tree { Algebra, SegmentTree }
+
+// The tree's answers rest on no law that the checker doesn't try.
+pub proof fn checker_tries_every_law(algebra: Algebra<Int, Int>) {
+  require every a: Int {
+    every b: Int {
+      every c: Int {
+        every u: Int {
+          every v: Int { algebra.is_lawful_on([a, b, c], [u, v]) }
+        }
+      }
+    }
+  }
+
+  claim algebra.is_lawful()
+}
+
+// And the checker asks for no law that the tree doesn't.
+pub proof fn lawful_algebra_passes(algebra: Algebra<Int, Int>, summaries: [Int], updates: [Int]) {
+  require algebra.is_lawful()
+  claim algebra.check_laws(summaries, updates) is none
+}
+
 // These calls never panic on a well-formed tree, so none of the guards that remain in them can
 // fail. The claims can't be on the methods, which would need a `proved require` for each caller to
 // prove. The searches make theirs by way of `left_the_tree`.
-import ./segment_tree { SegmentTree }
 
 pub fn get_never_panics(tree: SegmentTree<Int, Int>, index: Int) -> Int? {
   proved require tree.is_well_formed()
