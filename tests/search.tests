@@ -2,7 +2,8 @@ import random
 import segment_tree { Algebra, InvalidRange, SegmentTree }
 import ./words { Words }
 
-// Returns a tree with updates pending at several depths, and the words that it stands for.
+// Returns an updated tree, and the words that it stands for. Only a tree of more than 32 items is
+// left with pending updates.
 fn layered(size: Size) -> (SegmentTree<Words, Text>, List<Text>) {
   var plain = words.numbered(size)
   var tree = SegmentTree.new(words.algebra(), words.items(plain))
@@ -14,29 +15,38 @@ fn layered(size: Size) -> (SegmentTree<Words, Text>, List<Text>) {
   (tree, plain)
 }
 
+fn expect_each_place(tree: SegmentTree<Words, Text>, plain: [Text], from: Int, to: Int) {
+  for wanted in 1..=to - from + 1 {
+    first = tree.find_first(from, to, run => {
+      expect not run.is_empty() and run == plain[from..to].first_items(run.size)
+      run.size >= wanted
+    })
+
+    last = tree.find_last(from, to, run => {
+      expect not run.is_empty() and run == plain[from..to].last_items(run.size)
+      run.size >= wanted
+    })
+
+    if wanted <= to - from {
+      expect first == from + wanted - 1 and last == to - wanted
+    } else {
+      expect first is none and last is none
+    }
+  }
+}
+
 test "a search finds each place in each range, and only ever tests true folds" {
   (tree, plain) = layered(each(0..=13))
   for from in 0..=plain.size {
-    for to in from..=plain.size {
-      for wanted in 1..=to - from + 1 {
-        first = tree.find_first(from, to, run => {
-          expect not run.is_empty() and run == plain[from..to].first_items(run.size)
-          run.size >= wanted
-        })
-
-        last = tree.find_last(from, to, run => {
-          expect not run.is_empty() and run == plain[from..to].last_items(run.size)
-          run.size >= wanted
-        })
-
-        if wanted <= to - from {
-          expect first == from + wanted - 1 and last == to - wanted
-        } else {
-          expect first is none and last is none
-        }
-      }
-    }
+    for to in from..=plain.size { expect_each_place(tree, plain, from, to) }
   }
+}
+
+test "so does a search under pending updates" {
+  size = each(33, 129, 200)
+  (tree, plain) = layered(size)
+  (from, to) = each((0, size), (1, size - 1), (15, 33))
+  expect_each_place(tree, plain, from, to)
 }
 
 test "a test that's always true finds the nearest item, if the range has one" {

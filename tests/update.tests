@@ -50,4 +50,38 @@ test "an update is never applied to the identity" {
   tree.update(0, 5, -10)
   tree.update(3, 5, -1)
   expect tree.fold(2, 5) == -6 and tree.fold(2, 2) == Int.min_value()
+
+  // Only a tree with levels stores identities, and these sizes leave most of a group spare.
+  size = each(17, 33, 129, 1025)
+  var large = SegmentTree.new(peak, List.filled(size, 0))
+  for (from, to) in [(0, size), (1, size - 1), (0, size)] { large.update(from, to, -1) }
+  for at in 1..size - 1 {
+    expect large.get(at) == -3 and large.fold(0, at) == -2 and large.fold(at, size) == -2
+    expect large.find_first(at, size, load => load > -3) == size - 1
+    expect large.find_last(0, at, load => load > -3) == 0
+  }
+}
+
+fn larger_of_any(left: Int?, right: Int?) -> Int? {
+  if left is some(a) and right is some(b) { max(a, b) } else { left else right }
+}
+
+fn the_later(_earlier: Int?, later: Int?) -> Int? { later }
+fn replaced(update: Int?, _peak: Int?) -> Int? { update }
+
+test "an update or an item that's none isn't taken for a missing one" {
+  peak = Algebra<Int?, Int?> {
+    identity: none,
+    combine: larger_of_any,
+    compose: the_later,
+    apply: replaced,
+  }
+
+  var tree = SegmentTree.new(peak, List.filled(300, some(1)))
+  tree.update(0, 300, some(2))
+  tree.update(1, 299, none)
+  expect tree.get(150) is some(item) and item is none
+  expect tree.fold(1, 299) is none
+  expect tree.find_first(1, 300, load => load is not none) == 299
+  expect tree.find_last(0, 299, load => load is not none) == 0
 }
