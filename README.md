@@ -65,8 +65,10 @@ An `Algebra` holds an identity and three named functions: `combine(left, right)`
 Nothing has to commute, and you don't need an update that does nothing. If an update's effect depends on the length of a run, as adding to each item of a sum does, keep a count in the summary. A search's test has to stay true once it turns true, as the fold grows.
 
 The tree doesn't check any of that, and gives wrong answers if it's false. So try it on samples:
-- `algebra.check_laws(summaries, updates)` tries each law on every choice of samples, in cubic time. It returns none, or a `Counterexample` with the law, the samples and both sides' values. It compares with `==`, so a float's rounding counts as a difference.
+- `algebra.check_laws(summaries, updates)` tries each law on every choice of samples, in cubic time. It returns none, or a `Counterexample` with the law, the samples and both sides' values. It compares with `==`, so a float's rounding counts as a difference, and so does any NaN.
 - `algebra.check_search_test(summaries, direction, test)` tries every pair of samples. It returns none, or a `Relapse` in which adding a sample made the test false again. The direction is `:forward` for `find_first`, and `:backward` for `find_last`.
+
+Stet can't interpolate a bare optional, so `"{found}"` won't compile if a type that it holds is one, as in demo/bookings.stet. Print its parts instead, as in `"{found.trial}: {[found.left, found.right]}"`.
 
 **Passing proves nothing beyond those samples.**
 

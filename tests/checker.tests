@@ -54,6 +54,16 @@ test "updates that are composed in the wrong order are found" {
   expect found.left == ["ayx"] and found.right == ["axy"]
 }
 
+fn either(left: Int?, right: Int?) -> Int? { left else right }
+fn raised(extra: Int, load: Int?) -> Int? { extra + try load }
+
+test "a counterexample of optionals can be printed by its parts" {
+  broken = Algebra<Int?, Int> { identity: none, combine: either, compose: times, apply: raised }
+  found = try broken.check_laws([some(3)], [2, 5])
+  expect "{found.trial}: {[found.left, found.right]}"
+    == "composition(2, 5, some(3)): [some(13), some(10)]"
+}
+
 test "passing says nothing beyond the samples" {
   broken = Algebra { ..sums(), compose: plus }
   expect broken.check_laws([1, 5], [2]) is none
