@@ -3,6 +3,7 @@
 ## Open questions about the spec
 - The spec doesn't say which way a search runs. Both are offered: from the start of a range, and from its end.
 - The spec doesn't say whether an empty range is invalid. Here it's valid.
+- The spec doesn't say what happens if a user's function overflows on a value that only the tree makes, such as many updates composed into one. Here its panic reaches the caller, even where a plain array would have had an answer. The alternative is a `compose` that may refuse, which would give up the logarithmic limit for those updates.
 
 ## Rules that must always hold
 1. If my functions obey the laws, I get the same answers as I would from a plain array, element by element.

@@ -64,7 +64,9 @@ An `Algebra` holds an identity and three named functions: `combine(left, right)`
 
 Nothing has to commute, and you don't need an update that does nothing. If an update's effect depends on the length of a run, as adding to each item of a sum does, keep a count in the summary. A search's test has to stay true once it turns true, as the fold grows.
 
-The tree doesn't check any of that, and gives wrong answers if it's false. So try it on samples:
+Your functions also get values that a plain loop would never make. The tree combines the whole sequence, even if you only fold parts of it, and may compose any number of updates in a row. So leave room in your types. Doubling a run of zeros 63 times is fine on an array, but the composed factor overflows an Int, and your `compose` panics. A tree of up to 32 items never composes, so try a larger one.
+
+The tree doesn't check the laws or the test, and gives wrong answers if they're broken. So try them on samples:
 - `algebra.check_laws(summaries, updates)` tries each law on every choice of samples, in cubic time. It returns none, or a `Counterexample` with the law, the samples and both sides' values. It compares with `==`, so a float's rounding counts as a difference, and so does any NaN.
 - `algebra.check_search_test(summaries, direction, test)` tries every pair of samples. It returns none, or a `Relapse` in which adding a sample made the test false again. The direction is `:forward` for `find_first`, and `:backward` for `find_last`.
 
@@ -85,7 +87,7 @@ For any functions that obey the laws on all values:
 - `get` and `fold` give what that array would, element by element.
 - If a search's test stays true along the range, the search gives the place where a plain scan would stop, and none only if there isn't one.
 - A search only tries its test on the fold of one or more of its range's items, from the end that it starts at. So it never tests an empty fold.
-- The tree never applies an update to an identity of its own. This is proved where the two can be told apart: no item is the identity, and `combine` and `apply` give the identity exactly when all of the summaries that they're given are it. That's so of a summary that counts its items.
+- The tree never applies an update to an identity of its own. This is proved where the two can be told apart: no item is the identity, and `combine` and `apply` give the identity exactly when all of the summaries that they're given are it. That's so of an optional summary that's none only for no items. A summary that counts its items usually isn't covered, since its type has values such as no rows with a height of 5.
 
 For any functions at all:
 - A range is refused exactly when it's invalid, and a refused update changes nothing.
@@ -96,7 +98,7 @@ For any functions at all:
 - The checkers return none exactly when the samples pass. What they return is made of your samples, and really does break its law. `check_laws` reports the first law in the table that your samples break.
 - `check_laws` tries exactly the laws that the tree's answers rest on. Lawful functions pass on any samples, and others fail on some.
 
-The proofs are checked with Int as the summary and update types, and with unknown functions that are taken to return. They say nothing about a function that panics, as `+` does when it overflows.
+The proofs are checked with Int as the summary and update types, and with unknown functions that are taken to return. They say nothing about a function that panics, as `+` does when it overflows. That includes the example above and the booking and table demos, whose answers are only tested.
 
 `stet prove -v` calls some of these claims weak, because it can't try laws about all values on sample trees. The proofs do refuse a method that skips its work.
 
@@ -111,11 +113,11 @@ A claim in your program that relies on the package's is proved again for your ty
 | `tree.is_valid()` | If `algebra.is_lawful()` | The answers, which are stated in terms of `tree.items()` and `tree.plain_fold(from, to)` |
 | `tree.shows_emptiness()` | If also `algebra.shows_emptiness()`, and no item is the identity | That no update is applied to the identity |
 
-demo/dike.stet shows how to rely on the answers. If your functions could panic, expect a claim about an answer to be refused. You can still rely on the size and on which ranges are refused, as demo/ledger.stet does, though that can take a minute to prove the first time. Your own claims can't name the helpers that the counts are of.
+demo/dike.stet shows how to rely on the answers. If your functions could panic, expect a claim about an answer to be refused. You can still rely on the size and on which ranges are refused, as demo/ledger.stet does, though that can take a minute or two to prove the first time. Your own claims can't name the helpers that the counts are of.
 
 ## What's only tested
 A claim in your program can't rely on any of these.
-- That the tree calls your functions only through those four helpers. test/counted.sh reads the code for other calls, and two tests count the calls that arrive.
-- Other types, by comparing the tree with a plain array: lists of words and hashes of up to 8,193 items under generated steps, and a million sums.
-- That no update is applied to the identity of other algebras, such as a maximum whose identity is the lowest Int.
+- That the tree calls your functions only through those four helpers. test/counted.sh reads the code for other uses of them, and two tests count the calls that arrive.
+- Other types, by comparing the tree with a plain array: lists of up to 40 words and hashes of up to 8,193 items under generated steps, and a million sums.
+- That no update is applied to the identity of other algebras, such as a maximum whose identity is the lowest Int, or a summary that counts its items.
 - Which counterexample of a law comes first, and the wording of messages.
