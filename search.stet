@@ -403,6 +403,7 @@ inline fn SegmentTree.first_child(
   var k = 0
   if above is some(update) {
     for j in 1..group.size {
+      // Each child adds at most one to the count.
       invariant 0 <= k < j
       invariant if is_due {
         @has_counted_forward(first + k, first + j, _depth, _from, is_reached)

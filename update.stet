@@ -319,6 +319,7 @@ inline fn update_block<S: Owned + Copy, U: Owned + Copy>(
     choices = [earlier, algebra.call_compose(earlier, update)]
     var folded = algebra.identity
     for index in start..end {
+      // Only the items that are done have changed.
       invariant items.size == old items.size
         and every i, item in items { start <= i < index or identical(item, (old items)[i]) }
       invariant if algebra.is_lawful() {
