@@ -5,7 +5,7 @@
 
 pub module
 
-part algebra, checker, fold, model, nodes, search, shape, update
+part algebra, checker, fold, model, nodes, runs, search, shape, update
 part proofs/closing, proofs/identity, proofs/laws, proofs/opening, proofs/reading, proofs/searching
 
 // Each item is a Summary of just itself.
@@ -77,6 +77,13 @@ pub fn SegmentTree.get(self, index: Int) -> Summary? {
   proof if @shows_emptiness() { @is_solid() }
   item = try @leaves.get(index)
   @seen_from_root(index, 0, item)
+}
+
+// Returns the items of a range, in order.
+pub fn SegmentTree.read(self, from: Int, to: Int) -> List<Summary> fails InvalidRange {
+  check_range(from, to, @size())
+  if from == to { return [] }
+  if @is_lazy { @read_blocks(from, to) } else { copy @leaves[from..to] }
 }
 
 // Combines the items of a range from left to right. An empty range gives the identity.

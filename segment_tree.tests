@@ -102,6 +102,7 @@ fn use_each_method(edit tree: Sums, from: Int, to: Int) {
 
   _ = SegmentTree.new(sums(), numbers(tree.size()))
   _ = tree.get(from)
+  _ = tree.read(from, to)
   _ = tree.fold(from, to)
   _ = tree.find_first(from, to, sum => sum.count > (to - from) / 2)
   _ = tree.find_last(from, to, sum => sum.count > (to - from) / 2)

@@ -73,6 +73,7 @@ fn Pair.compare(self, from: Int, to: Int, wanted: Int) {
   expect first == if wanted <= to - from { some(from + wanted - 1) } else { none }
   expect last == if wanted <= to - from { some(to - wanted) } else { none }
   expect @tree.fold(from, to) == forward[to - from]
+  expect @tree.read(from, to) == @plain[from..to]
   expect @tree.get(from) == @plain.get(from)
 }
 

@@ -53,8 +53,10 @@ test "a tree agrees with a plain array" (size: Length, steps: List<Step>) {
         (from, to) = range_in(size, ends)
         if is_valid(from, to, size) {
           expect tree.fold(from, to) == plain[from..to]
+          expect tree.read(from, to) == words.items(plain[from..to])
         } else {
           expect tree.fold(from, to) fails InvalidRange { .. }
+          expect tree.read(from, to) fails InvalidRange { .. }
         }
       }
       :search(ends, limit) => {
