@@ -31,3 +31,85 @@ inline fn SegmentTree.pending_above(self, block: Size) -> Update? {
 
   pending
 }
+
+// Moves every pending update off the paths to a range's ends, without changing any item outside the
+// range. Whatever is then pending above an item of the range is only owed to such items.
+fn settle_ends<S: Owned + Copy, U: Owned + Copy>(
+  algebra: Algebra<S, U>,
+  edit items: [S],
+  edit levels: [Level<S, U>],
+  from: Int,
+  to: Int,
+) {
+  require 0 <= from < to <= items.size, levels.size <= max_levels
+
+  first = block_of(from)
+  last = block_of(to - 1)
+  (left, right) = open_paths(algebra, items, edit levels, from, to, none)
+  catch_up(algebra, edit items, first * block_size, from, if first == last { right } else { left })
+  catch_up(algebra, edit items, to, min((last + 1) * block_size, items.size), right)
+}
+
+// Gives some of a block's items the update that was pending on it.
+inline fn catch_up<S: Owned + Copy, U: Owned + Copy>(
+  algebra: Algebra<S, U>,
+  edit items: [S],
+  from: Int,
+  to: Int,
+  pending: U?,
+) {
+  require 0 <= from <= to <= items.size
+
+  update = pending else return
+  for edit item in items[from..to] { item = algebra.call_apply(update, item) }
+}
+
+// Works out each node above a range of new items again, from the blocks up. Returns the fold of all
+// of the items.
+fn rebuild<S: Owned + Copy, U: Owned + Copy>(
+  algebra: Algebra<S, U>,
+  items: [S],
+  edit levels: [Level<S, U>],
+  from: Int,
+  to: Int,
+) -> S {
+  require 0 <= from < to <= items.size, levels.size <= max_levels
+
+  var a = block_of(from), b = block_of(to - 1)
+  for depth in 0..levels.size {
+    for node in a..b + 1 { rebuild_node(algebra, items, edit levels, node, depth) }
+    (a, b) = (parent(a), parent(b))
+  }
+
+  fold_node(algebra, items, edit levels, 0, levels.size)
+}
+
+// Gives a node its new summary. Its pending update was for the old items, and is dropped.
+inline fn rebuild_node<S: Owned + Copy, U: Owned + Copy>(
+  algebra: Algebra<S, U>,
+  items: [S],
+  edit levels: [Level<S, U>],
+  node: Size,
+  depth: Depth,
+) {
+  require depth < levels.size
+
+  summary = fold_node(algebra, items, edit levels, node, depth)
+  edit group = levels[depth][parent(node)]
+  group.summaries[slot(node)] = summary
+  group.pendings[slot(node)] = none
+}
+
+// Returns the fold of what's directly below a node. If it's a group, this also sets its `befores`.
+inline fn fold_node<S: Owned + Copy, U: Owned + Copy>(
+  algebra: Algebra<S, U>,
+  items: [S],
+  edit levels: [Level<S, U>],
+  node: Size,
+  depth: Depth,
+) -> S {
+  require depth <= levels.size
+
+  if depth == 0 { return fold_block(algebra, items, node) }
+  summarize(algebra, edit levels[depth - 1][node])
+}

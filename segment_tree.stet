@@ -25,7 +25,8 @@ pub type SegmentTree<Summary: Owned + Copy, Update: Owned + Copy> {
   claim every pub method {
     if (old self).is_valid() { @is_valid() }
   }
-  claim every pub method {
+  // The methods that put items in can be given the identity.
+  claim every pub method except [replace, set] {
     if (old self).shows_emptiness() { @shows_emptiness() }
   }
 
@@ -142,6 +143,22 @@ pub fn SegmentTree.update(edit self, from: Int, to: Int, update: Update) fails I
   } else {
     update_range(@algebra, edit @leaves, edit @levels, from, to, update)
   }
+}
+
+// Puts a run of items at consecutive positions, in place of those that were there. If the run's end
+// is too large for an Int, the refusal gives the largest Int as its end.
+pub fn SegmentTree.replace(edit self, from: Int, run: [Summary]) fails InvalidRange {
+  to = from.saturating_add(run.size)
+  check_range(from, to, @size())
+  if from == to { return }
+  if @is_lazy { settle_ends(@algebra, edit @leaves, edit @levels, from, to) }
+  for k, item in run { @leaves[from + k] = item }
+  @total = rebuild(@algebra, @leaves, edit @levels, from, to)
+}
+
+// Replaces one item, just as `replace` would with a list of one.
+pub fn SegmentTree.set(edit self, index: Int, take item: Summary) fails InvalidRange {
+  @replace(index, [item])
 }
 
 // Returns the first index in the range for which `is_reached(fold(from, index + 1))` is true, or

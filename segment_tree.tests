@@ -106,6 +106,9 @@ fn use_each_method(edit tree: Sums, from: Int, to: Int) {
   _ = tree.fold(from, to)
   _ = tree.find_first(from, to, sum => sum.count > (to - from) / 2)
   _ = tree.find_last(from, to, sum => sum.count > (to - from) / 2)
+  var other = copy tree
+  other.set(to - 1, Sum { total: 7, count: 1 })
+  other.replace(from, numbers(to - from))
   tree.update(from, to, Change { replaces: true, amount: 1 })
 }
 
@@ -114,4 +117,13 @@ test "every call of the algebra is counted" {
   (from, to) = each((0, size), (0, 140), (3, 9), (10, 40), (20, 100), (1, size - 1))
   var tree = if each(true, false) { layered(size) } else { SegmentTree.new(sums(), numbers(size)) }
   use_each_method(edit tree, from, to)
+}
+
+test "a tree that has had only short updates stays eager" {
+  var tree = SegmentTree.new(sums(), numbers(300))
+  tree.update(5, 30, Change { replaces: false, amount: 1 })
+  tree.replace(0, numbers(300))
+  tree.replace(1, tree.read(2, 290))
+  tree.set(7, Sum { total: 7, count: 1 })
+  expect not tree.is_lazy
 }

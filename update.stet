@@ -146,7 +146,7 @@ fn update_range<S: Owned + Copy, U: Owned + Copy>(
   total
 }
 
-// Pushes every pending update off the paths to two blocks, and leaves the new one pending on the
+// Pushes every pending update off the paths to two blocks, and leaves any new one pending on the
 // nodes between the paths. Returns what the two blocks' items still have to get.
 inline fn open_paths<S: Owned + Copy, U: Owned + Copy>(
   algebra: Algebra<S, U>,
@@ -154,7 +154,7 @@ inline fn open_paths<S: Owned + Copy, U: Owned + Copy>(
   edit levels: [Level<S, U>],
   from: Int,
   to: Int,
-  update: U,
+  update: U?,
 ) -> (U?, U?) {
   spec first = block_of(from)
   spec last = block_of(to - 1)
@@ -207,7 +207,7 @@ inline fn open_level<S: Owned + Copy, U: Owned + Copy>(
   b: Int,
   edit left: U?,
   edit right: U?,
-  update: U,
+  update: U?,
 ) {
   spec left_pending = (old level)[parent(a)].pendings[slot(a)]
   spec right_pending = (old level)[parent(b)].pendings[slot(b)]
@@ -262,7 +262,7 @@ inline fn push_down<S: Owned + Copy, U: Owned + Copy>(
 
   update = pending else return
   if group.size < group_size {
-    return update_children(algebra, edit group, 0, group.size, update)
+    return update_children(algebra, edit group, 0, group.size, pending)
   }
 
   // With constant bounds, these loops are unrolled.
@@ -281,12 +281,13 @@ inline fn update_children<S: Owned + Copy, U: Owned + Copy>(
   edit group: Group<S, U>,
   from: Int,
   to: Int,
-  update: U,
+  pending: U?,
 ) {
   require 0 <= from, to <= group_size
-  claim algebra.are_updated(old group, group, from, to, some(update))
+  claim algebra.are_updated(old group, group, from, to, pending)
   claim operations() <= 2 * max(to - from, 0)
 
+  update = pending else return
   for k in from..to {
     group.summaries[k] = algebra.call_apply(update, group.summaries[k])
     group.pendings[k] = followed_by(algebra, group.pendings[k], update)

@@ -25,8 +25,8 @@ spec fn Algebra.are_updated(
 }
 
 // The update, if a node is strictly between two others.
-spec fn if_between<U: Owned + Copy>(a: Int, node: Int, b: Int, update: U) -> U? {
-  if a < node < b { some(update) } else { none }
+spec fn if_between<U: Owned + Copy>(a: Int, node: Int, b: Int, update: U?) -> U? {
+  if a < node < b { update } else { none }
 }
 
 // What `open_level` does to a group. Here a and b count from its first child, and may be outside
@@ -38,7 +38,7 @@ spec fn Algebra.is_opened_group(
   a: Int,
   b: Int,
   pushed: Update?,
-  update: Update,
+  update: Update?,
 ) -> Bool {
   after.size == before.size
     and identical(after.befores, before.befores)
@@ -64,7 +64,7 @@ spec fn Algebra.is_opened(
   b: Int,
   left: Update?,
   right: Update?,
-  update: Update,
+  update: Update?,
 ) -> Bool {
   opaque
 
@@ -85,7 +85,7 @@ spec fn Algebra.are_opened(
   after: [Level<Summary, Update>],
   from: Int,
   to: Int,
-  update: Update,
+  update: Update?,
   lowest: Int,
 ) -> Bool {
   after.size == before.size and every depth, level in after {
@@ -103,7 +103,7 @@ spec fn Algebra.is_opened_at(
   level: [Group<Summary, Update>],
   from: Int,
   to: Int,
-  update: Update,
+  update: Update?,
   depth: Int,
 ) -> Bool {
   require 0 <= depth < before.size
@@ -152,7 +152,7 @@ proof fn Algebra.opening_keeps_the_rest(
   b: Int,
   left: Update?,
   right: Update?,
-  update: Update,
+  update: Update?,
 ) {
   require @is_lawful(), has_nodes(before, contents.size), @is_sound_level(before, contents)
   require @is_opened(before, after, a, b, left, right, update)
@@ -185,7 +185,7 @@ proof fn Algebra.opening_leaves_paths(
   after: [Level<Summary, Update>],
   from: Int,
   to: Int,
-  update: Update,
+  update: Update?,
 ) {
   spec first = from >> block_bits
   spec last = (to - 1) >> block_bits
@@ -244,7 +244,7 @@ proof fn Algebra.owed_after_opening(
   after: [Level<Summary, Update>],
   from: Int,
   to: Int,
-  update: Update,
+  update: Update?,
   node: Int,
   depth: Int,
   summary: Summary,

@@ -52,6 +52,11 @@ fn Pair.update(edit self, from: Int, to: Int, edit rng: random.Rng) {
   for edit item in @plain[from..to] { item = changed(change, item) }
 }
 
+fn Pair.replace(edit self, from: Int, to: Int, edit rng: random.Rng) {
+  for edit item in @plain[from..to] { item = single(rng.below(prime)) }
+  if to - from == 1 { @tree.set(from, @plain[from]) } else { @tree.replace(from, @plain[from..to]) }
+}
+
 // Each fold that a search tests has to be one that a plain scan would test.
 fn Pair.compare(self, from: Int, to: Int, wanted: Int) {
   var forward: List<Run> = [no_items], backward: List<Run> = [no_items]
@@ -126,4 +131,42 @@ test "a tree of any size agrees with a plain array" (size: u16, seed: u16) {
 test "so does one whose size is at or beside a power of two" {
   size = (1 << each(0..=13)) + each(-1, 0, 1)
   compare_steps(size, size, 40)
+}
+
+// The same, with new items among the updates. A run of any length can come before a long update.
+fn compare_runs(size: Int, seed: Int, steps: Int) {
+  var rng = random.new(seed), pair = Pair.new(size)
+  for step in 0..steps {
+    for _ in 0..rng.below(4) {
+      (start, end) = if step < steps / 4 {
+        short_range(size, 32, edit rng)
+      } else {
+        any_range(size, edit rng)
+      }
+
+      pair.update(start, end, edit rng)
+    }
+
+    (start, end) = if rng.below(5) == 0 {
+      short_range(size, 1, edit rng)
+    } else {
+      any_range(size, edit rng)
+    }
+
+    pair.replace(start, end, edit rng)
+    expect pair.tree.read(0, size) == pair.plain
+    (from, to) = any_range(size, edit rng)
+    pair.compare(from, to, 1 + any_position(to - from, edit rng))
+  }
+
+  pair.compare(0, size, 1 + rng.below(size + 1))
+}
+
+test "a tree that's given new items agrees with a plain array" (size: u16, seed: u16) {
+  compare_runs(Int(size) % 1200, Int(seed), 12)
+}
+
+test "so does one with new items whose size is at or beside a power of two" {
+  size = (1 << each(0..=13)) + each(-1, 0, 1)
+  compare_runs(size, size, 24)
 }

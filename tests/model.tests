@@ -6,7 +6,7 @@ type Length = Int where 0 <= it <= 40
 
 // Two numbers that `range_in` turns into a range.
 type Ends = (u8, u8)
-type Step = update(Ends) | fold(Ends) | search(Ends, u8)
+type Step = update(Ends) | replace(Ends) | fold(Ends) | search(Ends, u8)
 
 // Most of these ranges are valid, and the rest are backward or one past an end.
 fn range_in(size: Int, ends: Ends) -> (Int, Int) {
@@ -47,6 +47,16 @@ test "a tree agrees with a plain array" (size: Length, steps: List<Step>) {
           for index in from..to { plain[index] += ".{number}" }
         } else {
           expect tree.update(from, to, "!") fails InvalidRange { .. }
+        }
+      }
+      :replace(ends) => {
+        (from, to) = range_in(size, ends)
+        run = List.filled_by((to - from).abs(), k => "{number}:{k}")
+        if is_valid(from, from + run.size, size) {
+          tree.replace(from, words.items(run))
+          plain = plain[..from] + run + plain[from + run.size..]
+        } else {
+          expect tree.replace(from, words.items(run)) fails InvalidRange { .. }
         }
       }
       :fold(ends) => {

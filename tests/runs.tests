@@ -10,6 +10,24 @@ fn calendar(take loads: List<Int>) -> SegmentTree<Int, Int> {
   SegmentTree.new(peak, loads)
 }
 
+data Rows { count: Int, height: Int }
+
+fn row(height: Int) -> Rows { Rows { count: 1, height } }
+
+fn stack(upper: Rows, lower: Rows) -> Rows {
+  Rows { count: upper.count + lower.count, height: upper.height + lower.height }
+}
+
+fn grown(extra: Int, rows: Rows) -> Rows {
+  Rows { ..rows, height: rows.height + extra * rows.count }
+}
+
+fn table_view(size: Size) -> SegmentTree<Rows, Int> {
+  empty = Rows { count: 0, height: 0 }
+  layout = Algebra { identity: empty, combine: stack, compose: plus, apply: grown }
+  SegmentTree.new(layout, List.filled(size, row(20)))
+}
+
 test "a read gives each item every update so far, in order" {
   var tree = SegmentTree.new(words.algebra(), words.items(words.numbered(300)))
   tree.update(0, 150, "a")
@@ -25,4 +43,37 @@ test "a read of an invalid range is refused, and one of an empty range gives no 
   expect days.read(from, to) fails problem and problem == InvalidRange { from, to, size: 5 }
   expect days.read(5, 5) == [] and days.read(0, 5) == [1, 2, 3, 4, 5]
   expect calendar([]).read(0, 0) == []
+}
+
+test "measured rows get the later updates, and not the earlier ones" {
+  var view = table_view(1000)
+  view.update(0, 1000, 5)
+  view.replace(100, [30, 18, 44].map(row))
+  expect view.read(99, 104) == [25, 30, 18, 44, 25].map(row)
+  expect view.fold(0, 1000).height == 25_017
+  expect view.find_first(0, 1000, rows => rows.height > 2547) == 101
+  expect view.find_first(0, 1000, rows => rows.height > 2548) == 102
+
+  view.update(101, 900, 2)
+  expect view.read(99, 104) == [25, 30, 20, 46, 27].map(row)
+  expect view.fold(0, 1000).height == 26_615
+}
+
+test "a run that doesn't fit is refused, and an empty one changes nothing" {
+  var days = calendar([1, 2, 3, 4, 5])
+  largest = Int.max_value()
+  (from, count, to) =
+    each((3, 3, 6), (-1, 1, 0), (6, 0, 6), (largest, 2, largest), (largest - 1, 2, largest))
+  expect days.replace(from, List.filled(count, 9)) fails problem
+    and problem == InvalidRange { from, to, size: 5 }
+  days.replace(5, [])
+  expect days.read(0, 5) == [1, 2, 3, 4, 5]
+}
+
+test "replacing one item is refused as a list of one would be" {
+  var days = calendar([1, 2, 3, 4, 5])
+  (from, to) = each((5, 6), (-1, 0), (Int.max_value(), Int.max_value()))
+  expect days.set(from, 9) fails problem and problem == InvalidRange { from, to, size: 5 }
+  days.set(4, 0)
+  expect days.read(0, 5) == [1, 2, 3, 4, 0] and days.fold(0, 5) == 4
 }
