@@ -24,9 +24,18 @@ fn Algebra.call_combine(self, left: Summary, right: Summary) -> Summary { @combi
 fn Algebra.call_compose(self, earlier: Update, later: Update) -> Update { @compose(earlier, later) }
 fn Algebra.call_apply(self, update: Update, summary: Summary) -> Summary { @apply(update, summary) }
 
-// And a search calls its test only through this.
+// A search calls its test only through this.
 inline fn call_test<S: Owned + Copy>(is_reached: fn(S) -> Bool, folded: S) -> Bool {
   is_reached(folded)
+}
+
+// And a rewrite calls its function only through this.
+inline fn call_decide<S: Owned + Copy>(
+  decide: fn(Int, S) -> Verdict<S>,
+  index: Int,
+  item: S,
+) -> Verdict<S> {
+  decide(index, item)
 }
 
 // The rest of this file defines the words that the claims use. None of it is compiled.

@@ -26,7 +26,7 @@ pub type SegmentTree<Summary: Owned + Copy, Update: Owned + Copy> {
     if (old self).is_valid() { @is_valid() }
   }
   // The methods that put items in can be given the identity.
-  claim every pub method except [replace, set] {
+  claim every pub method except [replace, set, rewrite] {
     if (old self).shows_emptiness() { @shows_emptiness() }
   }
 
@@ -36,6 +36,12 @@ pub data InvalidRange { from: Int, to: Int, size: Int }
 InvalidRange is Shown {
   fn text(self) -> Text { "{@from}..{@to} isn't a range within 0..{@size}" }
 }
+
+// What a rewrite's function says of one position. It isn't an optional, since an item can be none.
+pub type Verdict<Summary: Owned + Copy> = put(Summary) | decline
+
+// How a rewrite of a valid range ended.
+pub type Outcome = rewritten | declined_at(Int)
 
 // Makes a tree of the items, in linear time. It keeps the list, which is only copied if the caller
 // still uses it.
@@ -159,6 +165,24 @@ pub fn SegmentTree.replace(edit self, from: Int, run: [Summary]) fails InvalidRa
 // Replaces one item, just as `replace` would with a list of one.
 pub fn SegmentTree.set(edit self, index: Int, take item: Summary) fails InvalidRange {
   @replace(index, [item])
+}
+
+// Asks `decide` for each new item of a range, from left to right, giving it the position and the
+// item that's there. If it declines, it isn't asked again, and nothing changes.
+pub fn SegmentTree.rewrite(
+  edit self,
+  from: Int,
+  to: Int,
+  decide: fn(Int, Summary) -> Verdict<Summary>,
+) -> Outcome fails InvalidRange {
+  var run = @read(from, to)
+  for k in 0..run.size {
+    :put(item) = call_decide(decide, from + k, run[k]) else return :declined_at(from + k)
+    run[k] = item
+  }
+
+  @replace(from, run)
+  :rewritten
 }
 
 // Returns the first index in the range for which `is_reached(fold(from, index + 1))` is true, or

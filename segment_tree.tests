@@ -108,6 +108,7 @@ fn use_each_method(edit tree: Sums, from: Int, to: Int) {
   _ = tree.find_last(from, to, sum => sum.count > (to - from) / 2)
   var other = copy tree
   other.set(to - 1, Sum { total: 7, count: 1 })
+  _ = other.rewrite(from, to, (_, sum) => :put(sum))
   other.replace(from, numbers(to - from))
   tree.update(from, to, Change { replaces: true, amount: 1 })
 }
@@ -125,5 +126,24 @@ test "a tree that has had only short updates stays eager" {
   tree.replace(0, numbers(300))
   tree.replace(1, tree.read(2, 290))
   tree.set(7, Sum { total: 7, count: 1 })
+  expect tree.rewrite(0, 300, (_, sum) => :put(sum)) == :rewritten
   expect not tree.is_lazy
+}
+
+fn try_invalid_runs(edit tree: Sums) {
+  tested claim add never called and then never called and changed never called
+
+  size = tree.size()
+  for (from, count) in [(size - 2, 3), (-1, 1), (size + 1, 0), (Int.max_value(), 2)] {
+    expect tree.replace(from, numbers(count)) fails InvalidRange { .. }
+  }
+
+  expect tree.set(size, Sum { total: 7, count: 1 }) fails InvalidRange { .. }
+  expect tree.read(3, 2) fails InvalidRange { .. }
+  expect tree.rewrite(0, size + 1, (_, _) => panic("it was called")) fails InvalidRange { .. }
+}
+
+test "an invalid run is refused before any function is called" {
+  var tree = layered(each(5, 150))
+  try_invalid_runs(edit tree)
 }

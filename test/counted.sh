@@ -3,12 +3,16 @@
 # other way to the caller's functions.
 set -e
 
-# Leaves out the comments, the algebra's fields, the four helpers and each `is_reached` parameter.
+# Leaves out the comments, the algebra's fields, the five helpers, each parameter for a caller's
+# function, and a `decide` that's passed to its helper.
 without_declarations() {
   sed -E 's|//.*||
     /\|   (combine|compose|apply): fn\(/d
     /\| fn Algebra\.call_(combine|compose|apply)\([^{]*\{ @[a-z]+\([a-z, ]*\) \}$/d
     /\| inline fn call_test</ { N; /\|   is_reached\(folded\)$/d; }
+    /\| inline fn call_decide</,/\| \}$/ s/\|   decide\(index, item\)$//
+    s/decide: fn\(Int, (S|Summary)\) -> Verdict<(S|Summary)>//
+    s/call_decide\(decide,//
     s/is_reached: fn\(Summary\) -> Bool//'
 }
 
@@ -22,7 +26,7 @@ mark_stray_tests() {
 }
 
 # The functions themselves, the checker's methods, and a function that goes by another name.
-routes='\b(combine|compose|apply)\b|\bis_reached\(|[.@]check_|\bfn\('
+routes='\b(combine|compose|apply|decide)\b|\bis_reached\(|[.@]check_|\bfn\('
 
 for file in *.stet proofs/*.stet; do
   case $file in checker.stet) continue ;; esac

@@ -57,6 +57,27 @@ fn Pair.replace(edit self, from: Int, to: Int, edit rng: random.Rng) {
   if to - from == 1 { @tree.set(from, @plain[from]) } else { @tree.replace(from, @plain[from..to]) }
 }
 
+// About half of these are declined.
+fn Pair.rewrite(edit self, from: Int, to: Int, edit rng: random.Rng) {
+  stop = from + rng.below(2 * (to - from) + 1)
+  var next = from
+  outcome = @tree.rewrite(from, to, (index, item) => {
+    expect index == next and item == @plain[index]
+    next += 1
+    if index == stop { :decline } else { :put(scrambled(index, item)) }
+  })
+
+  if stop < to {
+    expect outcome == :declined_at(stop) and next == stop + 1
+  } else {
+    expect outcome == :rewritten and next == to
+    for index in from..to { @plain[index] = scrambled(index, @plain[index]) }
+  }
+}
+
+// No update could do this.
+fn scrambled(index: Int, item: Run) -> Run { single((item.hash * item.hash + index) % prime) }
+
 // Each fold that a search tests has to be one that a plain scan would test.
 fn Pair.compare(self, from: Int, to: Int, wanted: Int) {
   var forward: List<Run> = [no_items], backward: List<Run> = [no_items]
@@ -153,7 +174,12 @@ fn compare_runs(size: Int, seed: Int, steps: Int) {
       any_range(size, edit rng)
     }
 
-    pair.replace(start, end, edit rng)
+    if rng.below(2) == 0 {
+      pair.replace(start, end, edit rng)
+    } else {
+      pair.rewrite(start, end, edit rng)
+    }
+
     expect pair.tree.read(0, size) == pair.plain
     (from, to) = any_range(size, edit rng)
     pair.compare(from, to, 1 + any_position(to - from, edit rng))

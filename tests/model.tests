@@ -6,7 +6,7 @@ type Length = Int where 0 <= it <= 40
 
 // Two numbers that `range_in` turns into a range.
 type Ends = (u8, u8)
-type Step = update(Ends) | replace(Ends) | fold(Ends) | search(Ends, u8)
+type Step = update(Ends) | replace(Ends) | rewrite(Ends, u8) | fold(Ends) | search(Ends, u8)
 
 // Most of these ranges are valid, and the rest are backward or one past an end.
 fn range_in(size: Int, ends: Ends) -> (Int, Int) {
@@ -57,6 +57,23 @@ test "a tree agrees with a plain array" (size: Length, steps: List<Step>) {
           plain = plain[..from] + run + plain[from + run.size..]
         } else {
           expect tree.replace(from, words.items(run)) fails InvalidRange { .. }
+        }
+      }
+      :rewrite(ends, stop) => {
+        (from, to) = range_in(size, ends)
+        if is_valid(from, to, size) {
+          outcome = tree.rewrite(from, to, (index, item) => {
+            if index == stop { :decline } else { :put(["{index}<{item[0]}"]) }
+          })
+
+          if from <= stop < to {
+            expect outcome == :declined_at(stop)
+          } else {
+            expect outcome == :rewritten
+            for index in from..to { plain[index] = "{index}<{plain[index]}" }
+          }
+        } else {
+          expect tree.rewrite(from, to, (_, _) => :put([])) fails InvalidRange { .. }
         }
       }
       :fold(ends) => {

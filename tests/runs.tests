@@ -57,6 +57,12 @@ test "measured rows get the later updates, and not the earlier ones" {
   view.update(101, 900, 2)
   expect view.read(99, 104) == [25, 30, 20, 46, 27].map(row)
   expect view.fold(0, 1000).height == 26_615
+
+  expect view.rewrite(99, 104, (_, rows) => :put(row(max(rows.height, 26)))) == :rewritten
+  expect view.read(99, 104) == [26, 30, 26, 46, 27].map(row)
+  expect view.fold(0, 1000).height == 26_622
+  view.set(999, row(7))
+  expect view.fold(0, 1000).height == 26_604
 }
 
 test "a run that doesn't fit is refused, and an empty one changes nothing" {
@@ -76,4 +82,48 @@ test "replacing one item is refused as a list of one would be" {
   expect days.set(from, 9) fails problem and problem == InvalidRange { from, to, size: 5 }
   days.set(4, 0)
   expect days.read(0, 5) == [1, 2, 3, 4, 0] and days.fold(0, 5) == 4
+}
+
+test "a rewrite changes its whole range or nothing" {
+  var days = calendar(List.filled(365, 0)), seen = List<Int>()
+  days.update(0, 200, 4)
+  days.update(150, 300, 5)
+  outcome = days.rewrite(140, 160, (day, load) => {
+    seen.push(day)
+    if load + 2 > 10 { :decline } else { :put(load + 2) }
+  })
+
+  expect outcome == :declined_at(150)
+  expect seen == [140, 141, 142, 143, 144, 145, 146, 147, 148, 149, 150]
+  expect days.read(148, 152) == [4, 4, 9, 9]
+
+  expect days.rewrite(198, 202, (day, load) => :put(load + day % 2)) == :rewritten
+  expect days.read(197, 203) == [9, 9, 10, 5, 6, 5]
+  expect days.fold(0, 365) == 10
+  expect days.find_first(0, 365, peak => peak > 9) == 199
+  expect days.find_last(0, 365, peak => peak > 9) == 199
+}
+
+test "a rewrite of an invalid range is refused, and one of an empty range succeeds" {
+  var days = calendar([1, 2, 3, 4, 5])
+  (from, to) = each((0, 6), (3, 2), (-1, 2), (6, 6), (Int.min_value(), Int.max_value()))
+  expect days.rewrite(from, to, (_, _) => panic("it was called")) fails problem
+    and problem == InvalidRange { from, to, size: 5 }
+  expect days.rewrite(2, 2, (_, _) => :decline) == :rewritten
+  expect days.read(0, 5) == [1, 2, 3, 4, 5]
+}
+
+fn higher_of_any(left: Int?, right: Int?) -> Int? {
+  if left is some(a) and right is some(b) { max(a, b) } else { left else right }
+}
+
+fn raised(extra: Int, peak: Int?) -> Int? { extra + try peak }
+
+test "a new item of none isn't taken for declining" {
+  peak = Algebra<Int?, Int> { identity: none, combine: higher_of_any, compose: plus, apply: raised }
+  var days = SegmentTree.new(peak, [some(3), some(9), some(4)])
+  expect days.rewrite(1, 2, (_, _) => :put(none)) == :rewritten
+  days.update(0, 3, 1)
+  expect days.read(0, 3) == [some(4), none, some(5)]
+  expect days.fold(0, 3) == 5
 }
