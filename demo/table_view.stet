@@ -1,5 +1,7 @@
-// A table view. Runs of rows are resized, and the view finds the row at a scroll offset.
+// A table view. Runs of rows are resized or measured, and the view finds the row at a scroll offset.
 import acme/segment_tree { Algebra, SegmentTree }
+
+const min_height = 26
 
 // A summary has to count its rows, or an update couldn't work out their new height.
 data Rows { count: Int, height: Int }
@@ -38,6 +40,16 @@ fn print_check(name: Str, algebra: Algebra<Rows, Resize>) {
   }
 }
 
+fn measure_screenful(edit view: SegmentTree<Rows, Resize>, top: Int, heights: [Int]) {
+  bottom = top + heights.size
+  view.replace(top, heights.map(height => Rows { count: 1, height }))
+
+  // This function never declines.
+  _ = view.rewrite(top, bottom, (_, row) => {
+    :put(Rows { ..row, height: max(row.height, min_height) })
+  })
+}
+
 fn main() {
   empty = Rows { count: 0, height: 0 }
   layout = Algebra { identity: empty, combine: stack, compose: then, apply: resized }
@@ -55,4 +67,8 @@ fn main() {
       Console.print("offset {offset} is past the end")
     }
   }
+
+  measure_screenful(edit view, 100, [30, 18, 44, 22, 61])
+  Console.print("after measuring, rows 99..106 are {view.read(99, 106).map(row => row.height)}")
+  Console.print("the table's height is {view.fold(0, view.size()).height}")
 }

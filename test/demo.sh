@@ -8,7 +8,7 @@ trap 'rm -rf "$project"' EXIT
 cp demo/*.stet "$project"
 cd "$project"
 stet add "$package" acme/segment_tree
-for name in bookings table_view large calendar_load table_load; do
+for name in bookings table_view large calendar_load table_load measure_load; do
   stet build "$name.stet" -o "$name"
 done
 
@@ -19,6 +19,7 @@ booked 5 on days 8..15
 no room for 3 on days 5..12: day 8 would be over capacity
 booked 5 on days 10..20
 the busiest day has 10 guests
+with the owner, day 10 is over capacity
 END
 
 ./table_view > table_view.out
@@ -30,6 +31,8 @@ offset 2000 is in row 100, which starts at 2000
 offset 5000 is in row 172, which starts at 4990
 offset 22749 is in row 999, which starts at 22730
 offset 22750 is past the end
+after measuring, rows 99..106 are [20, 30, 26, 44, 26, 61, 40]
+the table's height is 22737
 END
 
 # This fails if the tree ever disagrees with a plain array.
@@ -41,4 +44,12 @@ END
 diff - loads.out <<'END'
 refused 1439779, full days 2621938958, peaks 36134857615
 rows 500378861873, tops 18729637490835, heights 40778845
+END
+
+./measure_load > measure.out
+diff - measure.out <<'END'
+1000000 rows, from [25, 11, 12] to [15, 16, 25]
+measured: 13000027
+rewritten: 16000018
+put back one by one: 13000027
 END
