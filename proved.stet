@@ -46,3 +46,10 @@ pub fn update_never_panics(edit tree: SegmentTree<Int, Int>, from: Int, to: Int,
 
   tree.update(from, to, update)
 }
+
+pub fn read_never_panics(tree: SegmentTree<Int, Int>, from: Int, to: Int) -> List<Int> {
+  proved require tree.is_well_formed()
+  claim never panics
+
+  tree.read(from, to)
+}

@@ -5,13 +5,40 @@ part of segment_tree
 // Composes the updates that each block is owed, so that an item needs at most one.
 fn SegmentTree.read_blocks(self, from: Int, to: Int) -> List<Summary> {
   require 0 <= from < to <= @leaves.size
+  claim result.size == to - from
+  claim if @algebra.is_lawful() { identical(result, @items()[from..to]) }
+  claim if @is_well_formed() { operations() <= 2 * (to - from) + 2 * @levels.size }
+
+  prove if @is_well_formed() { @levels.size <= block_size } by {
+    node_is_shift(@leaves.size - 1, block_size)
+  }
 
   var run = List<Summary>()
   run.reserve(to - from)
   for block in block_of(from)..block_of(to - 1) + 1 {
+    invariant run.size == min(max(from, block * block_size), to) - from
+    invariant if @algebra.is_lawful() { @are_items_from(from, run) }
+    invariant if @is_well_formed() {
+      done = block - block_of(from)
+      operations()
+        <= run.size
+          + if done == 0 {
+            0
+          } else if done == 1 {
+            @levels.size
+          } else {
+            2 * @levels.size + block_size * (done - 2)
+          }
+    }
+
     pending = @pending_above(block)
-    for leaf in @leaves[max(from, block * block_size)..min(to, (block + 1) * block_size)] {
-      run.push(with_pending(@algebra, pending, leaf))
+    spec spent = operations() - run.size
+    for index in max(from, block * block_size)..min(to, (block + 1) * block_size) {
+      invariant run.size == index - from
+      invariant if @algebra.is_lawful() { @are_items_from(from, run) }
+      invariant operations() <= spent + run.size
+
+      run.push(with_pending(@algebra, pending, @leaves[index]))
     }
   }
 
@@ -20,8 +47,27 @@ fn SegmentTree.read_blocks(self, from: Int, to: Int) -> List<Summary> {
 
 // Returns the updates that are pending at a block and above it, as one.
 inline fn SegmentTree.pending_above(self, block: Size) -> Update? {
+  spec owed = @algebra.owed(@levels, block, 0)
+
+  claim if @algebra.is_lawful() { @algebra.act_alike(result, owed) }
+  claim operations() <= @levels.size
+
   var node: Int = block, pending: Update? = none
-  for level in @levels {
+  for depth, level in @levels {
+    invariant if @algebra.is_lawful() {
+      @algebra.act_alike(@algebra.in_turn(pending, @algebra.owed(@levels, node, depth)), owed)
+    }
+
+    invariant operations() <= depth
+
+    proof if @algebra.is_lawful() and level.get(parent(node)) is some(group) {
+      @algebra.updates_regroup(
+        pending,
+        group.pendings[slot(node)],
+        @algebra.owed(@levels, parent(node), depth + 1),
+      )
+    }
+
     if level[parent(node)].pendings[slot(node)] is some(later) {
       pending = followed_by(@algebra, pending, later)
     }

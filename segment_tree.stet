@@ -88,6 +88,20 @@ pub fn SegmentTree.get(self, index: Int) -> Summary? {
 
 // Returns the items of a range, in order.
 pub fn SegmentTree.read(self, from: Int, to: Int) -> List<Summary> fails InvalidRange {
+  claim succeeds == (0 <= from <= to <= @size())
+  claim if succeeds { result.size == to - from }
+  claim if succeeds and @is_valid() { identical(result, @items()[from..to]) }
+  claim before Algebra<Summary, Update>.call_apply(_, _, summary) {
+    if @shows_emptiness() { not @algebra.is_identity(summary) }
+  }
+
+  claim terminates
+  claim if succeeds and @is_well_formed() { operations() <= 2 * (to - from) + height(@size()) }
+  claim if fails { operations() == 0 }
+
+  proof if @is_well_formed() { levels_are_few(@leaves.size, @levels.size) }
+  proof if @shows_emptiness() { @is_solid() }
+  proof if @is_valid() and not @is_lazy { @algebra.leaves_are_items(@leaves, @levels) }
   check_range(from, to, @size())
   if from == to { return [] }
   if @is_lazy { @read_blocks(from, to) } else { copy @leaves[from..to] }

@@ -26,3 +26,14 @@ proof fn Algebra.updates_compose(self, earlier: Update?, later: Update?, summary
     @updated(later, @updated(earlier, summary)),
   )
 }
+
+// Whether two updates have the same effect on every summary.
+spec fn Algebra.act_alike(self, a: Update?, b: Update?) -> Bool {
+  every summary: Summary { identical(@updated(a, summary), @updated(b, summary)) }
+}
+
+// Composing needn't be associative, but its effect is.
+proof fn Algebra.updates_regroup(self, a: Update?, b: Update?, c: Update?) {
+  require @is_lawful()
+  claim @act_alike(@in_turn(@in_turn(a, b), c), @in_turn(a, @in_turn(b, c)))
+}

@@ -292,3 +292,9 @@ proof fn SegmentTree.siblings_join(
     @summaries_join(summary, later, index, depth + 1, from, start_of(node + 1, depth), to)
   }
 }
+
+// Whether a run is the items that start at a position.
+spec fn SegmentTree.are_items_from(self, from: Int, run: [Summary]) -> Bool {
+  0 <= from <= @leaves.size - run.size
+    and every k, item in run { identical(item, @items()[from + k]) }
+}
