@@ -116,6 +116,13 @@ pub spec fn Algebra.is_plain_update(
   }
 }
 
+// Whether `replaced` is what a plain array becomes when a run is written over it from a position.
+pub spec fn is_plain_replacement<S: Exact>(items: [S], from: Int, run: [S], replaced: [S]) -> Bool {
+  replaced.size == items.size and every index, item in replaced {
+    identical(item, if from <= index < from + run.size { run[index - from] } else { items[index] })
+  }
+}
+
 // How many times the function that makes the claim has called the algebra's functions.
 spec fn operations() -> Int {
   Algebra.call_combine.calls.size + Algebra.call_compose.calls.size + Algebra.call_apply.calls.size

@@ -53,3 +53,17 @@ pub fn read_never_panics(tree: SegmentTree<Int, Int>, from: Int, to: Int) -> Lis
 
   tree.read(from, to)
 }
+
+pub fn replace_never_panics(edit tree: SegmentTree<Int, Int>, from: Int, run: [Int]) {
+  proved require tree.is_well_formed()
+  claim never panics
+
+  tree.replace(from, run)
+}
+
+pub fn set_never_panics(edit tree: SegmentTree<Int, Int>, index: Int, item: Int) {
+  proved require tree.is_well_formed()
+  claim never panics
+
+  tree.set(index, item)
+}

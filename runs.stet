@@ -87,13 +87,33 @@ fn settle_ends<S: Owned + Copy, U: Owned + Copy>(
   from: Int,
   to: Int,
 ) {
+  spec fits = has_shape(old items.size, old levels)
+  spec is_ready = fits and algebra.is_lawful() and algebra.are_sound(old items, old levels)
+
   require 0 <= from < to <= items.size, levels.size <= max_levels
+  claim if fits { has_shape(items.size, levels) }
+  claim if is_ready {
+    algebra.is_settled(items, levels, from, to)
+      and agree_outside(
+        algebra.items_of(old items, old levels),
+        algebra.items_of(items, levels),
+        from,
+        to,
+      )
+  }
+
+  claim if fits { operations() <= max(32 * levels.size - 2, 0) }
 
   first = block_of(from)
   last = block_of(to - 1)
   (left, right) = open_paths(algebra, items, edit levels, from, to, none)
   catch_up(algebra, edit items, first * block_size, from, if first == last { right } else { left })
   catch_up(algebra, edit items, to, min((last + 1) * block_size, items.size), right)
+  proof if is_ready {
+    algebra.opening_settles(old items, old levels, levels, from, to)
+    algebra.stale_leaves_can_change(old items, items, levels, from, to)
+    algebra.settling_keeps_items(old items, old levels, items, levels, from, to)
+  }
 }
 
 // Gives some of a block's items the update that was pending on it.
@@ -105,9 +125,21 @@ inline fn catch_up<S: Owned + Copy, U: Owned + Copy>(
   pending: U?,
 ) {
   require 0 <= from <= to <= items.size
+  claim every index, item in old items {
+    identical(items[index], if from <= index < to { algebra.updated(pending, item) } else { item })
+  }
+
+  claim operations() <= if pending is none { 0 } else { to - from }
 
   update = pending else return
   for edit item in items[from..to] { item = algebra.call_apply(update, item) }
+}
+
+inline fn overwrite<S: Owned + Copy>(edit items: [S], from: Int, run: [S]) {
+  require 0 <= from <= items.size - run.size
+  claim is_plain_replacement(old items, from, run, items)
+
+  for k, item in run { items[from + k] = item }
 }
 
 // Works out each node above a range of new items again, from the blocks up. Returns the fold of all
@@ -119,29 +151,109 @@ fn rebuild<S: Owned + Copy, U: Owned + Copy>(
   from: Int,
   to: Int,
 ) -> S {
+  spec fits = has_shape(items.size, old levels)
+  spec is_ready = fits and algebra.is_lawful() and algebra.is_settled(items, old levels, from, to)
+
   require 0 <= from < to <= items.size, levels.size <= max_levels
+  claim if fits { has_shape(items.size, levels) }
+  claim if is_ready {
+    algebra.are_sound(items, levels)
+      and algebra.is_total(result, items, levels)
+      and algebra.is_uncovered(items, old levels, levels, from, to)
+  }
+
+  claim if has_nothing_pending(old levels) { has_nothing_pending(levels) }
+  claim if fits {
+    operations()
+      <= if levels.is_empty() { items.size - 1 } else { to - from + 14 * levels.size + 29 }
+  }
 
   var a = block_of(from), b = block_of(to - 1)
   for depth in 0..levels.size {
-    for node in a..b + 1 { rebuild_node(algebra, items, edit levels, node, depth) }
+    invariant a == node_of(from, depth) and b == node_of(to - 1, depth)
+    invariant if fits { has_shape(items.size, levels) }
+    invariant are_dropped_below(old levels, levels, from, to, depth)
+    invariant if is_ready { algebra.are_rebuilt_until(items, levels, from, to, a, depth) }
+
+    // Each call joins two of the range's nodes into one, apart from a few at each end of a level.
+    invariant operations()
+      <= if depth == 0 { 0 } else { to - from - group_size * (b - a) + 14 * depth + 22 }
+
+    rebuild_level(algebra, items, edit levels, from, to, a, b, depth)
     (a, b) = (parent(a), parent(b))
   }
 
-  fold_node(algebra, items, edit levels, 0, levels.size)
+  spec rebuilt = levels
+  total = fold_node(algebra, items, edit levels, 0, levels.size)
+  prove are_dropped_below(old levels, levels, from, to, levels.size)
+  proof if is_ready {
+    algebra.rebuilding_ends(items, rebuilt, levels, from, to)
+    algebra.refolding_keeps_contents(items, rebuilt, levels, 0, levels.size, levels.size)
+    algebra.rebuilding_uncovers(items, old levels, levels, from, to)
+  }
+
+  total
 }
 
-// Gives a node its new summary. Its pending update was for the old items, and is dropped.
-inline fn rebuild_node<S: Owned + Copy, U: Owned + Copy>(
+// Gives the nodes from a to b their new summaries. Their pending updates were for the old items,
+// and are dropped.
+inline fn rebuild_level<S: Owned + Copy, U: Owned + Copy>(
   algebra: Algebra<S, U>,
   items: [S],
   edit levels: [Level<S, U>],
-  node: Size,
+  _from: Int,
+  _to: Int,
+  a: Size,
+  b: Size,
   depth: Depth,
 ) {
-  require depth < levels.size
+  spec fits = has_shape(items.size, old levels)
+  spec is_ready = fits
+    and algebra.is_lawful()
+    and _to <= items.size
+    and a == node_of(_from, depth)
+    and b == node_of(_to - 1, depth)
+    and algebra.are_rebuilt_until(items, old levels, _from, _to, a, depth)
 
-  summary = fold_node(algebra, items, edit levels, node, depth)
-  edit group = levels[depth][parent(node)]
+  require a <= b, depth < levels.size
+  claim if fits { has_shape(items.size, levels) }
+  claim are_dropped_at(old levels, levels, a, b + 1, depth)
+  claim if is_ready {
+    algebra.are_rebuilt_until(items, levels, _from, _to, parent(a), depth + 1)
+  }
+
+  claim operations() <= fold_cost(depth, b + 1 - a)
+
+  for node in a..b + 1 {
+    invariant if fits { has_shape(items.size, levels) }
+    invariant are_dropped_at(old levels, levels, a, node, depth)
+    invariant if is_ready {
+      algebra.are_rebuilt_until(items, levels, _from, _to, node, depth)
+    }
+
+    invariant operations() <= fold_cost(depth, node - a)
+
+    spec before = levels
+    summary = fold_node(algebra, items, edit levels, node, depth)
+    spec folded = levels
+    store(edit levels[depth], node, summary)
+    proof if is_ready {
+      algebra.rebuilding_step(items, before, folded, levels, _from, _to, node, depth)
+    }
+  }
+
+  proof if is_ready { algebra.rebuilding_climbs(items, levels, _from, _to, depth) }
+}
+
+inline fn store<S: Owned + Copy, U: Owned + Copy>(
+  edit level: Level<S, U>,
+  node: Size,
+  take summary: S,
+) {
+  claim is_stored(old level, level, node, old summary)
+  claim every index, each in level { each.size == (old level)[index].size }
+
+  edit group = level[parent(node)]
   group.summaries[slot(node)] = summary
   group.pendings[slot(node)] = none
 }
@@ -154,8 +266,24 @@ inline fn fold_node<S: Owned + Copy, U: Owned + Copy>(
   node: Size,
   depth: Depth,
 ) -> S {
+  spec contents = algebra.contents(items, old levels, depth)
+
   require depth <= levels.size
+  claim if has_shape(items.size, old levels) { has_shape(items.size, levels) }
+  claim have_same_pendings(old levels, levels)
+  claim if algebra.is_lawful() {
+    algebra.is_refolded(old levels, levels, node, depth)
+      and node < contents.size
+      and identical(result, contents[node])
+  }
+
+  claim operations() < if depth == 0 { min(block_size, max(items.size, 1)) } else { group_size }
 
   if depth == 0 { return fold_block(algebra, items, node) }
   summarize(algebra, edit levels[depth - 1][node])
+}
+
+// The most calls that it takes to fold some nodes.
+spec fn fold_cost(depth: Int, count: Int) -> Int {
+  if depth == 0 { (block_size - 1) * count } else { (group_size - 1) * count }
 }

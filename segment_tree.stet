@@ -6,7 +6,8 @@
 pub module
 
 part algebra, checker, fold, model, nodes, runs, search, shape, update
-part proofs/closing, proofs/identity, proofs/laws, proofs/opening, proofs/reading, proofs/searching
+part proofs/closing, proofs/identity, proofs/laws, proofs/opening, proofs/reading
+part proofs/rebuilding, proofs/searching
 
 // Each item is a Summary of just itself.
 pub type SegmentTree<Summary: Owned + Copy, Update: Owned + Copy> {
@@ -168,16 +169,60 @@ pub fn SegmentTree.update(edit self, from: Int, to: Int, update: Update) fails I
 // Puts a run of items at consecutive positions, in place of those that were there. If the run's end
 // is too large for an Int, the refusal gives the largest Int as its end.
 pub fn SegmentTree.replace(edit self, from: Int, run: [Summary]) fails InvalidRange {
+  claim succeeds == (0 <= from and from + run.size <= old @size())
+  claim if fails { identical(self, old self) and operations() == 0 }
+  claim @size() == old @size() and identical(@algebra, old @algebra)
+  claim if succeeds and (old self).is_valid() {
+    is_plain_replacement(old @items(), from, run, @items())
+  }
+
+  claim if (old self).shows_emptiness() and @algebra.has_no_identity(run) { @shows_emptiness() }
+  claim before Algebra<Summary, Update>.call_apply(_, _, summary) {
+    if (old self).shows_emptiness() { not (old @algebra).is_identity(summary) }
+  }
+
+  claim terminates
+  claim if (old self).is_well_formed() { operations() <= run.size + 16 * height(@size()) }
+
+  proof if @is_well_formed() { levels_are_few(@leaves.size, @levels.size) }
+  proof if @shows_emptiness() { @is_solid() }
   to = from.saturating_add(run.size)
   check_range(from, to, @size())
   if from == to { return }
   if @is_lazy { settle_ends(@algebra, edit @leaves, edit @levels, from, to) }
-  for k, item in run { @leaves[from + k] = item }
+  proof if (old self).is_valid() and not @is_lazy {
+    @algebra.eager_is_settled(@leaves, @levels, from, to)
+  }
+
+  spec settled = @leaves
+  overwrite(edit @leaves, from, run)
+  proof if (old self).is_valid() {
+    @algebra.stale_leaves_can_change(settled, @leaves, @levels, from, to)
+  }
+
   @total = rebuild(@algebra, @leaves, edit @levels, from, to)
 }
 
 // Replaces one item, just as `replace` would with a list of one.
 pub fn SegmentTree.set(edit self, index: Int, take item: Summary) fails InvalidRange {
+  claim succeeds == (0 <= index < old @size())
+  claim if fails { identical(self, old self) and operations() == 0 }
+  claim @size() == old @size() and identical(@algebra, old @algebra)
+  claim if succeeds and (old self).is_valid() {
+    identical(@items(), (old @items()).with_item_at(index, old item))
+  }
+
+  claim if (old self).shows_emptiness() and not @algebra.is_identity(old item) {
+    @shows_emptiness()
+  }
+
+  claim before Algebra<Summary, Update>.call_apply(_, _, summary) {
+    if (old self).shows_emptiness() { not (old @algebra).is_identity(summary) }
+  }
+
+  claim terminates
+  claim if (old self).is_well_formed() { operations() <= 16 * height(@size()) + 1 }
+
   @replace(index, [item])
 }
 

@@ -168,6 +168,7 @@ inline fn open_paths<S: Owned + Copy, U: Owned + Copy>(
   }
 
   claim if fits { operations() <= max(60 * levels.size - 32, 0) }
+  claim if fits and update is none { operations() <= max(32 * levels.size - 32, 0) }
 
   var left: U? = none, right: U? = none
   for depth in reverse 0..levels.size {
@@ -189,6 +190,7 @@ inline fn open_paths<S: Owned + Copy, U: Owned + Copy>(
     }
 
     invariant if fits { operations() <= max(60 * (levels.size - depth) - 32, 0) }
+    invariant if fits and update is none { operations() <= max(32 * (levels.size - depth) - 32, 0) }
 
     a = ancestor(from, depth)
     b = ancestor(to - 1, depth)
@@ -234,6 +236,9 @@ inline fn open_level<S: Owned + Copy, U: Owned + Copy>(
   }
 
   claim operations() <= if parent(a) == parent(b) { 28 } else { 60 }
+  claim if update is none {
+    operations() <= if old left is none and old right is none { 0 } else { 32 }
+  }
 
   edit group = level[parent(b)]
   push_down(algebra, edit group, right)
@@ -258,7 +263,7 @@ inline fn push_down<S: Owned + Copy, U: Owned + Copy>(
   pending: U?,
 ) {
   claim algebra.are_updated(old group, group, 0, group.size, pending)
-  claim operations() <= 2 * group_size
+  claim operations() <= if pending is none { 0 } else { 2 * group_size }
 
   update = pending else return
   if group.size < group_size {
@@ -285,7 +290,7 @@ inline fn update_children<S: Owned + Copy, U: Owned + Copy>(
 ) {
   require 0 <= from, to <= group_size
   claim algebra.are_updated(old group, group, from, to, pending)
-  claim operations() <= 2 * max(to - from, 0)
+  claim operations() <= if pending is none { 0 } else { 2 * max(to - from, 0) }
 
   update = pending else return
   for k in from..to {
