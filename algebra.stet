@@ -131,6 +131,9 @@ spec fn operations() -> Int {
 // How many times it has called a search's test.
 spec fn tests() -> Int { call_test.calls.size }
 
+// How many times it has called a rewrite's function.
+spec fn decisions() -> Int { call_decide.calls.size }
+
 // The logarithm to base 2, rounded up, which is the height of a tree of that many items.
 pub spec fn height(size: Int) -> Int {
   decreases max(size, 0)

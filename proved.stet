@@ -1,5 +1,5 @@
 // Claims about the package that don't belong on any one of its functions.
-import ./segment_tree { Algebra, SegmentTree }
+import ./segment_tree { Algebra, Outcome, SegmentTree, Verdict, height }
 
 // The tree's answers rest on no law that the checker doesn't try.
 pub proof fn checker_tries_every_law(algebra: Algebra<Int, Int>) {
@@ -66,4 +66,23 @@ pub fn set_never_panics(edit tree: SegmentTree<Int, Int>, index: Int, item: Int)
   claim never panics
 
   tree.set(index, item)
+}
+
+// Each position is asked about once, so a list of verdicts can stand for any function that returns.
+pub fn rewrite_never_panics(
+  edit tree: SegmentTree<Int, Int>,
+  from: Int,
+  to: Int,
+  verdicts: [Verdict<Int>],
+) -> Outcome {
+  proved require tree.is_well_formed()
+  claim never panics
+
+  tree.rewrite(from, to, (index, _) => verdicts.get(index) else :decline)
+}
+
+// The limits, worked out for a million items. A test can't count that many calls.
+pub proof fn a_million_items_are_cheap() {
+  claim 999_998 + 16 * height(1_000_000) < 4_010_000
+  claim 2 * 1_000_000 + height(1_000_000) < 4_010_000
 }

@@ -234,8 +234,63 @@ pub fn SegmentTree.rewrite(
   to: Int,
   decide: fn(Int, Summary) -> Verdict<Summary>,
 ) -> Outcome fails InvalidRange {
+  spec was = old @items()
+
+  claim succeeds == (0 <= from <= to <= old @size())
+  claim if fails or result is :declined_at(_) { identical(self, old self) }
+  claim if succeeds and result is :declined_at(at) { from <= at < to }
+  claim @size() == old @size() and identical(@algebra, old @algebra)
+  claim if (old self).is_valid() {
+    every index, item in was { from <= index < to or identical(@items()[index], item) }
+  }
+
+  // These two are for a function that has no effects. The rest are for any.
+  claim if succeeds and (old self).is_valid() and result is :rewritten {
+    every index in from..to {
+      decide(index, was[index]) is :put(item) and identical(@items()[index], item)
+    }
+  }
+
+  claim if succeeds and (old self).is_valid() and result is :declined_at(at) {
+    every index in from..at + 1 { (decide(index, was[index]) is :decline) == (index == at) }
+  }
+
+  claim before call_decide<Summary>(_, index, item) {
+    index == from + decisions()
+      and not (call_decide<Summary> returned :decline)
+      and if (old self).is_valid() { identical(some(item), was.get(index)) }
+  } except [decide]
+
+  claim if succeeds {
+    decisions() == (if result is :declined_at(at) { at + 1 } else { to }) - from
+  } except [decide]
+
+  claim before Algebra<Summary, Update>.call_apply(_, _, summary) {
+    if (old self).shows_emptiness() { not (old @algebra).is_identity(summary) }
+  } except [decide]
+
+  claim terminates
+  claim if succeeds and (old self).is_well_formed() {
+    operations() <= 3 * (to - from) + 17 * height(@size())
+  } except [decide]
+
+  claim if fails { operations() == 0 and decisions() == 0 } except [decide]
+  claim if (old self).shows_emptiness() and every index, item in @items() {
+    if from <= index < to { not @algebra.is_identity(item) }
+  } {
+    @shows_emptiness()
+  }
+
   var run = @read(from, to)
+  spec found = run
   for k in 0..run.size {
+    invariant run.size == found.size and every j in k..run.size { identical(run[j], found[j]) }
+    invariant every j in 0..k {
+      decide(from + j, found[j]) is :put(item) and identical(run[j], item)
+    }
+
+    invariant decisions() == k and not (call_decide<Summary> returned :decline)
+
     :put(item) = call_decide(decide, from + k, run[k]) else return :declined_at(from + k)
     run[k] = item
   }
