@@ -55,6 +55,57 @@ pub fn Dike.carry_out(edit self, from: Int, to: Int, work: Work) {
   @tree.update(from, to, work)
 }
 
+pub fn Dike.profile(self) -> List<u16> {
+  claim succeeds and result == @heights()
+
+  @tree.read(0, @tree.size())
+}
+
+pub fn Dike.record_survey(edit self, from: Int, measured: [u16]) {
+  claim succeeds == (0 <= from and from + measured.size <= old @heights().size)
+  claim @heights().size == old @heights().size
+  claim every at, height in old @heights() {
+    is_measured = succeeds and from <= at < from + measured.size
+    @heights()[at] == if is_measured { measured[at - from] } else { height }
+  }
+
+  @tree.replace(from, measured)
+}
+
+pub fn Dike.record_breach(edit self, at: Int) {
+  claim succeeds == (0 <= at < old @heights().size)
+  claim if succeeds { @heights() == (old @heights()).with_item_at(at, 0) }
+
+  @tree.set(at, 0)
+}
+
+// Lowers every section, unless one of them is too low for that.
+pub fn Dike.scrape(edit self, depth: u16) -> Bool {
+  claim succeeds and result == every height in old @heights() { height >= depth }
+  claim @heights().size == old @heights().size
+  claim succeeds and every at, height in old @heights() {
+    @heights()[at] == if result { height - depth } else { height }
+  }
+
+  outcome = @tree.rewrite(0, @tree.size(), (_, height) => {
+    if height < depth { :decline } else { :put(height - depth) }
+  })
+
+  outcome is :rewritten
+}
+
+// Raises each section to the highest before it. A function with effects leaves the tree valid too.
+pub fn Dike.level_up(edit self, from: Int, to: Int) {
+  claim @heights().size == old @heights().size
+  claim every at, height in old @heights() { from <= at < to or @heights()[at] == height }
+
+  var highest: u16 = 0
+  _ = @tree.rewrite(from, to, (_, height) => {
+    highest = max(highest, height)
+    :put(highest)
+  })
+}
+
 pub fn Dike.holds(self, water: u16) -> Bool {
   claim succeeds and result == every height in @heights() { height >= water }
 

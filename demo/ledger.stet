@@ -41,3 +41,29 @@ pub fn days_over(ledger: Ledger, limit: Int) -> (Int?, Int?) {
   last = ledger.find_last(0, ledger.size(), highest => highest > limit)
   (first, last)
 }
+
+pub fn statement(ledger: Ledger) -> List<Int> {
+  claim succeeds and result.size == ledger.size()
+
+  ledger.read(0, ledger.size())
+}
+
+pub fn restore(edit ledger: Ledger, balances: [Int]) {
+  claim succeeds == (balances.size <= old ledger.size())
+  claim ledger.size() == old ledger.size()
+
+  ledger.replace(0, balances)
+}
+
+pub fn correct(edit ledger: Ledger, day: Int, amount: Int) {
+  claim succeeds == (0 <= day < old ledger.size())
+  claim ledger.size() == old ledger.size()
+
+  ledger.set(day, amount)
+}
+
+pub fn forgive_debts(edit ledger: Ledger) {
+  claim succeeds and ledger.size() == old ledger.size()
+
+  _ = ledger.rewrite(0, ledger.size(), (_, amount) => :put(max(amount, 0)))
+}
