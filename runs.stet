@@ -34,7 +34,6 @@ fn SegmentTree.read_blocks(self, from: Int, to: Int) -> List<Summary> {
     pending = @pending_above(block)
     spec spent = operations() - run.size
     for index in max(from, block * block_size)..min(to, (block + 1) * block_size) {
-      invariant run.size == index - from
       invariant if @algebra.is_lawful() { @are_items_from(from, run) }
       invariant operations() <= spent + run.size
 
@@ -225,8 +224,6 @@ inline fn rebuild_level<S: Owned + Copy, U: Owned + Copy>(
   claim operations() <= fold_cost(depth, b + 1 - a)
 
   for node in a..b + 1 {
-    invariant if fits { has_shape(items.size, levels) }
-    invariant are_dropped_at(old levels, levels, a, node, depth)
     invariant if is_ready {
       algebra.are_rebuilt_until(items, levels, _from, _to, node, depth)
     }

@@ -282,15 +282,7 @@ pub fn SegmentTree.rewrite(
   }
 
   var run = @read(from, to)
-  spec found = run
   for k in 0..run.size {
-    invariant run.size == found.size and every j in k..run.size { identical(run[j], found[j]) }
-    invariant every j in 0..k {
-      decide(from + j, found[j]) is :put(item) and identical(run[j], item)
-    }
-
-    invariant decisions() == k and not (call_decide<Summary> returned :decline)
-
     :put(item) = call_decide(decide, from + k, run[k]) else return :declined_at(from + k)
     run[k] = item
   }

@@ -187,31 +187,7 @@ proof fn Algebra.eager_is_settled(
       and @owed(levels, node_of(to - 1, depth), depth) is none
   } by {
     @nothing_is_owed(levels, node_of(from, depth), depth)
-    @nothing_is_owed(levels, node_of(to - 1, depth), depth)
   }
-
-  prove every at, level in levels {
-    @is_sound_outside(
-      level,
-      @contents(leaves, levels, at),
-      node_of(from, at),
-      node_of(to - 1, at),
-      node_of(from, at + 1),
-    )
-  } by {
-    unfold @is_sound_level(level, @contents(leaves, levels, at))
-  }
-}
-
-proof fn Algebra.paths_are_stale(
-  self,
-  level: [Group<Summary, Update>],
-  contents: [Summary],
-  a: Int,
-  b: Int,
-) {
-  require a <= b, @is_sound_except(level, contents, a, b)
-  claim @is_sound_outside(level, contents, a, b, a >> group_bits)
 }
 
 proof fn Algebra.opening_settles(
@@ -263,8 +239,6 @@ proof fn Algebra.opening_settles(
       node_of(to - 1, at),
       node_of(from, at + 1),
     )
-  } by {
-    @paths_are_stale(level, @contents(leaves, after, at), node_of(from, at), node_of(to - 1, at))
   }
 }
 
@@ -314,21 +288,7 @@ proof fn Algebra.settling_keeps_items(
   }
 }
 
-// The contents of stale nodes don't matter.
-proof fn Algebra.stale_contents_can_change(
-  self,
-  level: [Group<Summary, Update>],
-  before: [Summary],
-  after: [Summary],
-  a: Int,
-  b: Int,
-  first: Int,
-) {
-  require @is_sound_outside(level, before, a, b, first), agree_outside(before, after, a, b + 1)
-  claim @is_sound_outside(level, after, a, b, first)
-}
-
-// So nor do the leaves of a range's blocks.
+// A range's blocks are stale, so their leaves don't matter.
 proof fn Algebra.stale_leaves_can_change(
   self,
   before: [Summary],
@@ -349,35 +309,7 @@ proof fn Algebra.stale_leaves_can_change(
     if block < a or block > b {
       identical(@block_folds(after)[block], @block_folds(before)[block])
     }
-  } by {
-    prove identical(block_in(after, block), block_in(before, block))
   }
-
-  unfold @are_rebuilt_until(before, levels, from, to, a, 0)
-  if levels.size > 0 {
-    @stale_contents_can_change(
-      levels[0],
-      @block_folds(before),
-      @block_folds(after),
-      a,
-      b,
-      node_of(from, 1),
-    )
-  }
-}
-
-proof fn Algebra.storing_mends(
-  self,
-  before: [Group<Summary, Update>],
-  after: [Group<Summary, Update>],
-  contents: [Summary],
-  node: Int,
-  b: Int,
-  first: Int,
-) {
-  require 0 <= node < contents.size, is_stored(before, after, node, contents[node])
-  require first * group_size <= node <= b, @is_sound_outside(before, contents, node, b, first)
-  claim @is_sound_outside(after, contents, node + 1, b, first)
 }
 
 proof fn Algebra.refolding_keeps_contents(
@@ -415,11 +347,6 @@ proof fn Algebra.refolding_mends(
   claim @is_sound_outside(after[at], contents, a, b, first_stale(from, to, node + 1, depth, at + 1))
 
   @refolding_keeps_contents(leaves, before, after, node, depth, at)
-  prove @is_sound_outside(before[at], contents, a, b, first_stale(from, to, node, depth, at + 1))
-  if at == depth - 1 {
-    unfold @is_sound_outside(before[at], contents, a, b, node)
-    prove @is_sound_outside(after[at], contents, a, b, node + 1)
-  }
 }
 
 // One pass of `rebuild_level`'s loop.
@@ -453,22 +380,7 @@ proof fn Algebra.rebuilding_step(
       first_stale(from, to, node + 1, depth, at + 1),
     )
   } by {
-    b = node_of(to - 1, at)
-    first = node_of(from, at + 1)
     @refolding_mends(leaves, before, folded, from, to, node, depth, at)
-    if at == depth {
-      @refolding_keeps_contents(leaves, before, folded, node, depth, at)
-      @storing_mends(folded[at], level, contents, node, b, first)
-    } else if at == depth + 1 {
-      @stale_contents_can_change(
-        level,
-        @group_folds(folded[depth]),
-        @group_folds(after[depth]),
-        node_of(from, at),
-        b,
-        first,
-      )
-    }
   }
 }
 
@@ -485,16 +397,6 @@ proof fn Algebra.rebuilding_climbs(
   claim @are_rebuilt_until(leaves, levels, from, to, node_of(from, depth + 1), depth + 1)
 }
 
-proof fn Algebra.nothing_is_stale(
-  self,
-  level: [Group<Summary, Update>],
-  contents: [Summary],
-  b: Int,
-) {
-  require @is_sound_outside(level, contents, b + 1, b, (b >> group_bits) + 1)
-  claim @is_sound_level(level, contents)
-}
-
 // The root is the last stale node.
 proof fn Algebra.rebuilding_ends(
   self,
@@ -508,9 +410,9 @@ proof fn Algebra.rebuilding_ends(
   require @are_rebuilt_until(leaves, before, from, to, 0, before.size)
   claim @are_sound(leaves, after)
 
+  // Once the top group has its `befores`, no level has a stale node or group.
   prove every at, level in after { @is_sound_level(level, @contents(leaves, after, at)) } by {
     @refolding_mends(leaves, before, after, from, to, 0, before.size, at)
-    @nothing_is_stale(level, @contents(leaves, after, at), node_of(to - 1, at))
   }
 }
 
@@ -533,11 +435,8 @@ proof fn Algebra.owed_after_rebuilding(
     identical(@owed(after, node, depth), @owed(before, node, depth))
   }
 
-  prove after.size == before.size
-
   if depth < before.size {
     @owed_after_rebuilding(before, after, from, to, node >> group_bits, depth + 1)
-    prove are_dropped(before[depth], after[depth], node_of(from, depth), node_of(to - 1, depth) + 1)
 
     // If a node wasn't rebuilt and its parent was, the parent is on one of the paths.
     prove @owed(before, node_of(from, depth + 1), depth + 1) is none
@@ -574,7 +473,6 @@ proof fn Algebra.rebuilding_uncovers(
   require are_dropped_below(before, after, from, to, before.size)
   claim @is_uncovered(leaves, before, after, from, to)
 
-  prove @owed(before, node_of(from, 0), 0) is none and @owed(before, node_of(to - 1, 0), 0) is none
   prove every index, leaf in leaves {
     identical(
       @items_of(leaves, after)[index],
