@@ -34,12 +34,29 @@ Each item is a summary of just itself. Positions start at 0, and a range include
 | `SegmentTree.new(algebra, items)` | Makes a tree of n items. It keeps the list, or a copy if you still use it. | n |
 | `size()` | Returns n. | |
 | `get(index)` | Returns an item, or none if there's no such position. | h |
+| `read(from, to)` | Returns a range's items as a list, in order. | 2k + h |
 | `fold(from, to)` | Combines a range from left to right. An empty one gives the identity. | 4h + 20 |
 | `update(from, to, update)` | Applies an update to each item of a range. | 25h + 1 |
+| `replace(from, run)` | Puts a list's items at consecutive positions, starting at `from`. | k + 16h |
+| `set(index, item)` | Replaces one item, as a list of one would. | 16h + 1 |
+| `rewrite(from, to, decide)` | Replaces each item of a range with what your function gives, or changes nothing if it declines. | 3k + 17h |
 | `find_first(from, to, test)` | Returns the first index for which `test(fold(from, index + 1))` is true, or none. | 11h + 22 |
 | `find_last(from, to, test)` | Returns the last index for which `test(fold(index, to))` is true, or none. | 11h + 22 |
 
-Here h is log2(n), rounded up. A range is valid if `0 <= from <= to <= size()`, and any other fails with `InvalidRange`. Only `update` changes the tree.
+Here h is log2(n), rounded up, and k is the number of items in the range. A range is valid if `0 <= from <= to <= size()`, and any other fails with `InvalidRange` before any function of yours is called. A replacement's range ends at `from + run.size`. If that's too large for an Int, the refusal gives the largest Int as its end. Only `update`, `replace`, `set` and `rewrite` change the tree. An item that you put in gets every later update that covers it, and no earlier one.
+
+### Rewriting
+`decide(index, item)` is given a position in the whole sequence and the item that's there, and returns `:put(new_item)` or `:decline`. So if your items are optional, `:put(none)` isn't declining. It needn't obey any law, and can be a closure. It's called once for each position, from left to right, until it declines.
+
+```stet
+outcome = days.rewrite(5, 12, (_, load) => if load + 3 > 10 { :decline } else { :put(load + 3) })
+match outcome {
+  :rewritten => Console.print("booked")
+  :declined_at(day) => Console.print("no room on day {day}")  // No day has changed.
+}
+```
+
+A rewrite works on a copy of its range, so it takes time and memory for all k items even if it's declined early.
 
 ## Speed
 The items are kept in blocks of 16, under a tree with 8 children to a node. With a million items and sums of Ints, an update, a fold or a search of a random range takes 0.2 to 0.4 µs.
@@ -49,7 +66,8 @@ The items are kept in blocks of 16, under a tree with 8 children to a node. With
 | demo/calendar_load.stet: 3 million bookings on 3,650 days | An update, a search, perhaps an undo, and a fold | 0.26 s | 0.5 MB |
 | demo/table_load.stet: a million rounds on a million rows | An update, a search, two folds and a `get` | 0.5 s | 19 MB |
 
-- A tree whose updates have all been of up to 32 items is about twice as fast on ranges that short. One longer update ends that for good.
+- A tree whose updates have all been of up to 32 items is about twice as fast on ranges that short. One longer update ends that for good, but a replacement or a rewrite of any length doesn't.
+- Replacing or reading a million rows takes less time than making a list and a new tree of them, and rewriting them takes about one and a half times as long (demo/measure_load.stet).
 - Wide nodes trade more calls of your algebra for fewer cache misses and mispredicted branches. That pays if the functions are cheap. With summaries that allocate, it was about 15% slower than a binary tree.
 
 ## The laws
@@ -75,7 +93,7 @@ Stet can't interpolate a bare optional, so `"{found}"` won't compile if a type t
 **Passing proves nothing beyond those samples.**
 
 ## Demos
-demo/ is a project to start from. bookings.stet finds the first day over capacity, table_view.stet resizes rows and finds the one at a scroll offset, large.stet times a million items, and the two loads above print their own times. dike.stet and ledger.stet rest claims of their own on the package's. From this folder:
+demo/ is a project to start from. bookings.stet makes bookings that need no undoing and finds the first day over capacity. table_view.stet resizes rows, finds the one at a scroll offset and measures a screenful. large.stet times a million items, and the three loads above print their own times. dike.stet and ledger.stet rest claims of their own on the package's. From this folder:
 
     cp -r demo ../tree_demo && package=$PWD && cd ../tree_demo
     stet add "$package" acme/segment_tree
@@ -84,16 +102,19 @@ demo/ is a project to start from. bookings.stet finds the first day over capacit
 ## What's proved
 For any functions that obey the laws on all values:
 - A new tree stands for the array that it was given, and an update changes that array just as a plain loop over the range would.
-- `get` and `fold` give what that array would, element by element.
+- `replace` and `set` put exactly your items into that array, and leave the rest as they were.
+- A rewrite gives your function that array's items, and changes none outside its range. If your function has no effects, the rewrite puts in exactly the items that it gives, or reports the first position that it declines.
+- `get`, `read` and `fold` give what that array would, element by element.
 - If a search's test stays true along the range, the search gives the place where a plain scan would stop, and none only if there isn't one.
 - A search only tries its test on the fold of one or more of its range's items, from the end that it starts at. So it never tests an empty fold.
-- The tree never applies an update to an identity of its own. This is proved where the two can be told apart: no item is the identity, and `combine` and `apply` give the identity exactly when all of the summaries that they're given are it. That's so of an optional summary that's none only for no items. A summary that counts its items usually isn't covered, since its type has values such as no rows with a height of 5.
+- The tree never applies an update to an identity of its own. This is proved where the two can be told apart: no item is the identity, including those that you've put in since, and `combine` and `apply` give the identity exactly when all of the summaries that they're given are it. That's so of an optional summary that's none only for no items. A summary that counts its items usually isn't covered, since its type has values such as no rows with a height of 5.
 
 For any functions at all:
-- A range is refused exactly when it's invalid, and a refused update changes nothing.
-- An update never changes the size or the algebra, and `get` returns none exactly when there's no such position.
+- A range is refused exactly when it's invalid, and a refused call changes nothing. Nor does a rewrite that's declined.
+- A rewrite calls your function once for each position, from left to right, and never after it declines.
+- No call changes the size or the algebra, and `get` returns none exactly when there's no such position.
 - A search's answer is inside its range, even if its test doesn't stay true.
-- Each call keeps to the table's count, and a search calls its test at most 5h + 15 times. The counts are of the four helpers through which the tree calls your functions.
+- Each call keeps to the table's count, and a search calls its test at most 5h + 15 times. The counts are of the five helpers through which the tree calls your functions.
 - Each of the tree's calls ends, and doesn't panic. That leaves out running out of stack in a search, which recurses once for each level of the tree.
 - The checkers return none exactly when the samples pass. What they return is made of your samples, and really does break its law. `check_laws` reports the first law in the table that your samples break.
 - `check_laws` tries exactly the laws that the tree's answers rest on. Lawful functions pass on any samples, and others fail on some.
@@ -102,10 +123,10 @@ The proofs are checked with Int as the summary and update types, and with unknow
 
 `stet prove -v` calls some of these claims weak, because it can't try laws about all values on sample trees. The proofs do refuse a method that skips its work.
 
-`stet add` reports nine guards and one call of `panic`. No tree that `new` made can fail those guards or reach that call, and that's proved.
+`stet add` reports twelve guards and one call of `panic`. No tree that `new` made can fail those guards or reach that call, and that's proved.
 
 ### Relying on them
-A claim in your program that relies on the package's is proved again for your types and functions. The claims start from three conditions, which `new` establishes and each method keeps:
+A claim in your program that relies on the package's is proved again for your types and functions. The claims start from three conditions, which `new` establishes and each method keeps, except that putting in the identity as an item ends the last:
 
 | Condition | `new` gives it | It's needed for |
 |-|-|-|
@@ -113,11 +134,13 @@ A claim in your program that relies on the package's is proved again for your ty
 | `tree.is_valid()` | If `algebra.is_lawful()` | The answers, which are stated in terms of `tree.items()` and `tree.plain_fold(from, to)` |
 | `tree.shows_emptiness()` | If also `algebra.shows_emptiness()`, and no item is the identity | That no update is applied to the identity |
 
-demo/dike.stet shows how to rely on the answers. If your functions could panic, expect a claim about an answer to be refused. You can still rely on the size and on which ranges are refused, as demo/ledger.stet does, though that can take a minute or two to prove the first time. Your own claims can't name the helpers that the counts are of.
+demo/dike.stet shows how to rely on the answers. If your functions could panic, expect a claim about an answer to be refused. You can still rely on the size and on which ranges are refused, as demo/ledger.stet does, though that can take a few minutes to prove the first time. Your own claims can't name the helpers that the counts are of.
 
 ## What's only tested
 A claim in your program can't rely on any of these.
-- That the tree calls your functions only through those four helpers. test/counted.sh reads the code for other uses of them, and two tests count the calls that arrive.
+- That the tree calls your functions only through those five helpers. test/counted.sh reads the code for other uses of them, and two tests count the calls that arrive.
 - Other types, by comparing the tree with a plain array: lists of up to 40 words and hashes of up to 8,193 items under generated steps, and a million sums.
 - That no update is applied to the identity of other algebras, such as a maximum whose identity is the lowest Int, or a summary that counts its items.
-- Which counterexample of a law comes first, and the wording of messages.
+- Which items a rewrite puts in, and whether it reports a decline, if your function has effects, such as editing a variable that it captures. The three conditions are proved to be kept even then.
+- That a replacement or a rewrite leaves a tree as fast on short ranges as it was.
+- Which counterexample of a law comes first, the numbers in an `InvalidRange`, and the wording of messages.
