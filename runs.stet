@@ -18,6 +18,8 @@ fn SegmentTree.read_blocks(self, from: Int, to: Int) -> List<Summary> {
   for block in block_of(from)..block_of(to - 1) + 1 {
     invariant run.size == min(max(from, block * block_size), to) - from
     invariant if @algebra.is_lawful() { @are_items_from(from, run) }
+
+    // Each block takes a call for each level. All but two are full, and have no fewer items.
     invariant if @is_well_formed() {
       done = block - block_of(from)
       operations()

@@ -1,4 +1,5 @@
-// A table view. Runs of rows are resized or measured, and the view finds the row at a scroll offset.
+// A table view. Runs of rows are resized or measured, and the view finds the row at a scroll
+// offset.
 import acme/segment_tree { Algebra, SegmentTree }
 
 const min_height = 26
