@@ -166,6 +166,29 @@ pub fn SegmentTree.update(edit self, from: Int, to: Int, update: Update) fails I
   }
 }
 
+// Returns what `fold(from, to)` would give after `update(update_from, update_to, update)`, without
+// making that update. If both ranges are invalid, the refusal gives the one to update.
+pub fn SegmentTree.preview(
+  self,
+  update_from: Int,
+  update_to: Int,
+  update: Update,
+  from: Int,
+  to: Int,
+) -> Summary fails InvalidRange {
+  check_range(update_from, update_to, @size())
+  check_range(from, to, @size())
+  start = max(from, update_from)
+  end = min(to, update_to)
+  if start >= end { return @fold(from, to) }
+
+  // An update distributes, so the items that are in both ranges can get it all at once.
+  var folded = @algebra.call_apply(update, @fold(start, end))
+  if from < start { folded = @algebra.call_combine(@fold(from, start), folded) }
+  if end < to { folded = @algebra.call_combine(folded, @fold(end, to)) }
+  folded
+}
+
 // Puts a run of items at consecutive positions, in place of those that were there. If the run's end
 // is too large for an Int, the refusal gives the largest Int as its end.
 pub fn SegmentTree.replace(edit self, from: Int, run: [Summary]) fails InvalidRange {

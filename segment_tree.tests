@@ -104,6 +104,7 @@ fn use_each_method(edit tree: Sums, from: Int, to: Int) {
   _ = tree.get(from)
   _ = tree.read(from, to)
   _ = tree.fold(from, to)
+  _ = tree.preview(from, to, Change { replaces: true, amount: 1 }, 0, tree.size())
   _ = tree.find_first(from, to, sum => sum.count > (to - from) / 2)
   _ = tree.find_last(from, to, sum => sum.count > (to - from) / 2)
   var other = copy tree
@@ -127,6 +128,7 @@ test "a tree that has had only short updates stays eager" {
   tree.replace(1, tree.read(2, 290))
   tree.set(7, Sum { total: 7, count: 1 })
   expect tree.rewrite(0, 300, (_, sum) => :put(sum)) == :rewritten
+  expect tree.preview(0, 300, Change { replaces: true, amount: 1 }, 1, 299).total == 298
   expect not tree.is_lazy
 }
 
@@ -147,3 +149,14 @@ test "an invalid run is refused before any function is called" {
   var tree = layered(each(5, 150))
   try_invalid_runs(edit tree)
 }
+
+// No path of a preview composes, so a claim about `then` would count as untested.
+fn try_invalid_previews(tree: Sums) {
+  tested claim add never called and changed never called
+
+  change = Change { replaces: true, amount: 1 }
+  expect tree.preview(1, tree.size() + 1, change, 0, 4) fails InvalidRange { .. }
+  expect tree.preview(1, 4, change, 0, tree.size() + 1) fails InvalidRange { .. }
+}
+
+test "so is a preview with either range invalid" { try_invalid_previews(layered(each(5, 150))) }

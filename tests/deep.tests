@@ -46,8 +46,12 @@ fn Pair.new(size: Int) -> Pair {
   Pair { tree: SegmentTree.new(hashes, plain), plain }
 }
 
+fn any_change(edit rng: random.Rng) -> Change {
+  Change { times: 2 + rng.below(1000), plus: rng.below(1000) }
+}
+
 fn Pair.update(edit self, from: Int, to: Int, edit rng: random.Rng) {
-  change = Change { times: 2 + rng.below(1000), plus: rng.below(1000) }
+  change = any_change(edit rng)
   @tree.update(from, to, change)
   for edit item in @plain[from..to] { item = changed(change, item) }
 }
@@ -195,4 +199,38 @@ test "a tree that's given new items agrees with a plain array" (size: u16, seed:
 test "so does one with new items whose size is at or beside a power of two" {
   size = (1 << each(0..=13)) + each(-1, 0, 1)
   compare_runs(size, size, 24)
+}
+
+fn Pair.compare_preview(self, edit rng: random.Rng) {
+  (start, end) = any_range(@plain.size, edit rng)
+  (from, to) = any_range(@plain.size, edit rng)
+  change = any_change(edit rng)
+  var expected = no_items
+  for index in from..to {
+    item = @plain[index]
+    expected = joined(expected, if start <= index < end { changed(change, item) } else { item })
+  }
+
+  expect @tree.preview(start, end, change, from, to) == expected
+}
+
+test "a preview agrees with a plain array, after short updates, long ones and new items" {
+  size = (1 << each(0..=13)) + each(-1, 0, 1)
+  var rng = random.new(size), pair = Pair.new(size)
+  for step in 0..16 {
+    (start, end) = if step < 4 {
+      short_range(size, 32, edit rng)
+    } else {
+      any_range(size, edit rng)
+    }
+
+    if step % 4 == 3 {
+      pair.replace(start, end, edit rng)
+    } else {
+      pair.update(start, end, edit rng)
+    }
+
+    for _ in 0..8 { pair.compare_preview(edit rng) }
+    expect pair.tree.read(0, size) == pair.plain
+  }
 }

@@ -6,7 +6,14 @@ type Length = Int where 0 <= it <= 40
 
 // Two numbers that `range_in` turns into a range.
 type Ends = (u8, u8)
-type Step = update(Ends) | replace(Ends) | rewrite(Ends, u8) | fold(Ends) | search(Ends, u8)
+
+type Step =
+  | update(Ends)
+  | replace(Ends)
+  | rewrite(Ends, u8)
+  | fold(Ends)
+  | search(Ends, u8)
+  | preview(Ends, Ends)
 
 // Most of these ranges are valid, and the rest are backward or one past an end.
 fn range_in(size: Int, ends: Ends) -> (Int, Int) {
@@ -96,6 +103,21 @@ test "a tree agrees with a plain array" (size: Length, steps: List<Step>) {
         } else {
           expect tree.find_first(from, to, _ => true) fails InvalidRange { .. }
           expect tree.find_last(from, to, _ => true) fails InvalidRange { .. }
+        }
+      }
+      :preview(update_ends, ends) => {
+        (start, end) = range_in(size, update_ends)
+        (from, to) = range_in(size, ends)
+        if not is_valid(start, end, size) {
+          expect tree.preview(start, end, "?", from, to) fails problem
+            and problem == InvalidRange { from: start, to: end, size }
+        } else if not is_valid(from, to, size) {
+          expect tree.preview(start, end, "?", from, to) fails problem
+            and problem == InvalidRange { from, to, size }
+        } else {
+          var trial = copy plain
+          for index in start..end { trial[index] += "?" }
+          expect tree.preview(start, end, "?", from, to) == trial[from..to]
         }
       }
     }
