@@ -50,18 +50,20 @@ fn compare(edit tree: SegmentTree<Sum, Change>, edit plain: [Int], edit rng: ran
   for round in 0..200 {
     (start, end) = random_range(edit rng)
     change = random_change(edit rng)
+    (from, to) = random_range(edit rng)
+    previewed = tree.preview(start, end, change, from, to)
     tree.update(start, end, change)
     for edit item in plain[start..end] {
       item = if change.replaces { change.amount } else { item + change.amount }
     }
 
-    (from, to) = random_range(edit rng)
     run = plain[from..to]
     total = run.sum()
     limit = rng.below(total + total / 4 + 1)
     first = items_to_pass(run, limit).map(count => from + count - 1)
     last = items_to_pass(run.reversed(), limit).map(count => to - count)
     if tree.fold(from, to).total != total
+        or previewed.total != total
         or tree.find_first(from, to, sum => sum.total > limit) != first
         or tree.find_last(from, to, sum => sum.total > limit) != last {
       fail Mismatch { round }
@@ -101,4 +103,10 @@ fn main() {
 
   time("fold", (from, to) => tree.fold(from, to).total)
   time("search", (from, to) => tree.find_first(from, to, sum => sum.total > 1_000_000) else to)
+
+  // A preview has the most to do when its fold sticks out at both ends of its update.
+  time("preview", (from, to) => {
+    third = (to - from) / 3
+    tree.preview(from + third, to - third, random_change(edit rng), from, to).total
+  })
 }

@@ -1,5 +1,5 @@
-// A table view. Runs of rows are resized or measured, and the view finds the row at a scroll
-// offset.
+// A table view. Runs of rows are resized or measured, a resize is previewed while it's dragged, and
+// the view finds the row at a scroll offset.
 import acme/segment_tree { Algebra, SegmentTree }
 
 const min_height = 26
@@ -51,6 +51,13 @@ fn measure_screenful(edit view: SegmentTree<Rows, Resize>, top: Int, heights: [I
   })
 }
 
+fn print_drag(view: SegmentTree<Rows, Resize>, from: Int, to: Int, height: Int) {
+  total = view.preview(from, to, :set_to(height), 0, view.size()).height
+  top = view.preview(from, to, :set_to(height), 0, to).height
+  Console.print("with rows {from}..{to} dragged to {height}:")
+  Console.print("  the table's height would be {total}, and row {to} would start at {top}")
+}
+
 fn main() {
   empty = Rows { count: 0, height: 0 }
   layout = Algebra { identity: empty, combine: stack, compose: then, apply: resized }
@@ -72,4 +79,9 @@ fn main() {
   measure_screenful(edit view, 100, [30, 18, 44, 22, 61])
   Console.print("after measuring, rows 99..106 are {view.read(99, 106).map(row => row.height)}")
   Console.print("the table's height is {view.fold(0, view.size()).height}")
+
+  for height in [30, 50] { print_drag(view, 400, 500, height) }
+  Console.print("during the drag, the table's height is still {view.fold(0, view.size()).height}")
+  view.update(400, 500, :set_to(50))
+  Console.print("after the drop, it's {view.fold(0, view.size()).height}")
 }

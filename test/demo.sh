@@ -33,6 +33,12 @@ offset 22749 is in row 999, which starts at 22730
 offset 22750 is past the end
 after measuring, rows 99..106 are [20, 30, 26, 44, 26, 61, 40]
 the table's height is 22737
+with rows 400..500 dragged to 30:
+  the table's height would be 23737, and row 500 would start at 13737
+with rows 400..500 dragged to 50:
+  the table's height would be 25737, and row 500 would start at 15737
+during the drag, the table's height is still 22737
+after the drop, it's 25737
 END
 
 # This fails if the tree ever disagrees with a plain array.
