@@ -116,6 +116,23 @@ pub spec fn Algebra.is_plain_update(
   }
 }
 
+// That array itself, for a preview, which has no updated tree to name.
+pub spec fn Algebra.plain_update(
+  self,
+  items: [Summary],
+  from: Int,
+  to: Int,
+  update: Update,
+) -> [Summary] {
+  claim @is_plain_update(items, from, to, update, result)
+
+  List.filled_by(items.size, index => if from <= index < to {
+    @apply(update, items[index])
+  } else {
+    items[index]
+  })
+}
+
 // Whether `replaced` is what a plain array becomes when a run is written over it from a position.
 pub spec fn is_plain_replacement<S: Exact>(items: [S], from: Int, run: [S], replaced: [S]) -> Bool {
   replaced.size == items.size and every index, item in replaced {

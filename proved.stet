@@ -22,6 +22,24 @@ pub proof fn lawful_algebra_passes(algebra: Algebra<Int, Int>, summaries: [Int],
   claim algebra.check_laws(summaries, updates) is none
 }
 
+// A preview gives what really making the update and then folding gives.
+pub fn preview_comes_true(
+  edit tree: SegmentTree<Int, Int>,
+  update_from: Int,
+  update_to: Int,
+  update: Int,
+  from: Int,
+  to: Int,
+) -> Bool {
+  proved require tree.is_valid()
+  proved require 0 <= update_from <= update_to <= tree.size(), 0 <= from <= to <= tree.size()
+  claim succeeds and result
+
+  previewed = tree.preview(update_from, update_to, update, from, to)
+  tree.update(update_from, update_to, update)
+  tree.fold(from, to) == previewed
+}
+
 // These calls never panic on a well-formed tree, so none of the guards that remain in them can
 // fail. The claims can't be on the methods, which would need a `proved require` for each caller to
 // prove. The searches make theirs by way of `left_the_tree`.
@@ -45,6 +63,20 @@ pub fn update_never_panics(edit tree: SegmentTree<Int, Int>, from: Int, to: Int,
   claim never panics
 
   tree.update(from, to, update)
+}
+
+pub fn preview_never_panics(
+  tree: SegmentTree<Int, Int>,
+  update_from: Int,
+  update_to: Int,
+  update: Int,
+  from: Int,
+  to: Int,
+) -> Int {
+  proved require tree.is_well_formed()
+  claim never panics
+
+  tree.preview(update_from, update_to, update, from, to)
 }
 
 pub fn read_never_panics(tree: SegmentTree<Int, Int>, from: Int, to: Int) -> List<Int> {
@@ -85,4 +117,5 @@ pub fn rewrite_never_panics(
 pub proof fn a_million_items_are_cheap() {
   claim 999_998 + 16 * height(1_000_000) < 4_010_000
   claim 2 * 1_000_000 + height(1_000_000) < 4_010_000
+  claim 12 * height(1_000_000) + 63 < 1000
 }

@@ -176,11 +176,38 @@ pub fn SegmentTree.preview(
   from: Int,
   to: Int,
 ) -> Summary fails InvalidRange {
+  spec can_update = 0 <= update_from <= update_to <= @size()
+
+  claim succeeds == (can_update and 0 <= from <= to <= @size())
+  claim if fails InvalidRange { from: refused_from, to: refused_to, size } {
+    size == @size()
+      and (refused_from, refused_to)
+        == if can_update { (from, to) } else { (update_from, update_to) }
+  }
+
+  claim if succeeds and @is_valid() {
+    updated = @algebra.plain_update(@items(), update_from, update_to, update)
+    identical(result, @algebra.plain_fold(updated[from..to]))
+  }
+
+  claim before Algebra<Summary, Update>.call_apply(_, _, summary) {
+    if @shows_emptiness() { not @algebra.is_identity(summary) }
+  }
+
+  claim terminates
+  claim if @is_well_formed() { operations() <= 12 * height(@size()) + 63 }
+  claim if fails { operations() == 0 }
+
   check_range(update_from, update_to, @size())
   check_range(from, to, @size())
   start = max(from, update_from)
   end = min(to, update_to)
+  proof if @is_valid() {
+    @algebra.updated_fold_splits(@items(), update_from, update_to, update, from, to)
+  }
+
   if start >= end { return @fold(from, to) }
+  proof if @shows_emptiness() { @algebra.fold_is_solid(@items()[start..end]) }
 
   // An update distributes, so the items that are in both ranges can get it all at once.
   var folded = @algebra.call_apply(update, @fold(start, end))

@@ -37,3 +37,48 @@ proof fn Algebra.updates_regroup(self, a: Update?, b: Update?, c: Update?) {
   require @is_lawful()
   claim @act_alike(@in_turn(@in_turn(a, b), c), @in_turn(a, @in_turn(b, c)))
 }
+
+// Updating each item of a run updates its fold. No law says so of an empty run.
+proof fn Algebra.fold_updates(self, items: [Summary], update: Update, updated: [Summary]) {
+  require @is_lawful(), items.size > 0, @is_plain_update(items, 0, items.size, update, updated)
+  decreases items.size
+  claim identical(@plain_fold(updated), @apply(update, @plain_fold(items)))
+
+  if items.size > 1 {
+    @fold_updates(items[..items.size - 1], update, updated[..items.size - 1])
+  }
+}
+
+// A fold after an update can be made from the old folds before, inside and after the updated range.
+proof fn Algebra.updated_fold_splits(
+  self,
+  items: [Summary],
+  update_from: Int,
+  update_to: Int,
+  update: Update,
+  from: Int,
+  to: Int,
+) {
+  spec updated = @plain_update(items, update_from, update_to, update)
+  spec start = max(from, update_from)
+  spec end = min(to, update_to)
+
+  require @is_lawful(), 0 <= from <= to <= items.size
+
+  claim if start >= end { identical(updated[from..to], items[from..to]) }
+  claim if start < end {
+    inside = @apply(update, @plain_fold(items[start..end]))
+    identical(
+      @plain_fold(updated[from..to]),
+      @combine(@combine(@plain_fold(items[from..start]), inside), @plain_fold(items[end..to])),
+    )
+  }
+
+  if start < end {
+    prove identical(updated[from..start], items[from..start])
+    prove identical(updated[end..to], items[end..to])
+    @fold_updates(items[start..end], update, updated[start..end])
+    @fold_splits(updated[from..end], start - from)
+    @fold_splits(updated[from..to], end - from)
+  }
+}
