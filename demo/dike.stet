@@ -113,6 +113,20 @@ pub fn Dike.holds(self, water: u16) -> Bool {
   @tree.fold(0, @tree.size()) >= water
 }
 
+// Whether the whole dike would hold if some work were carried out first.
+pub fn Dike.would_hold(self, from: Int, to: Int, work: Work, water: u16) -> Bool {
+  claim succeeds == (0 <= from <= to <= @heights().size)
+  claim if succeeds {
+    result == every at, height in @heights() {
+      (if from <= at < to { after_work(work, height) } else { height }) >= water
+    }
+  }
+
+  spec planned = lows().plain_update(@heights(), from, to, work)
+  proof lowest_shows_leak(planned[0..@tree.size()], water)
+  @tree.preview(from, to, work, 0, @tree.size()) >= water
+}
+
 pub fn Dike.first_leak(self, water: u16) -> Int? {
   claim succeeds and every at in 0..(result else @heights().size) { @heights()[at] >= water }
   claim if succeeds and result is some(at) { @heights()[at] < water }
@@ -151,4 +165,11 @@ proof fn Dike.fold_shows_leak(self, from: Int, to: Int, water: u16) {
   claim (@tree.plain_fold(from, to) >= water) == @holds_along(from, to, water)
 
   if from < to { @fold_shows_leak(from, to - 1, water) }
+}
+
+proof fn lowest_shows_leak(heights: [u16], water: u16) {
+  decreases heights.size
+  claim (lows().plain_fold(heights) >= water) == every height in heights { height >= water }
+
+  if heights.size > 0 { lowest_shows_leak(heights[..heights.size - 1], water) }
 }

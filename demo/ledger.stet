@@ -34,6 +34,12 @@ pub fn peak(ledger: Ledger) -> Int {
   ledger.fold(0, ledger.size())
 }
 
+pub fn peak_after_deposit(ledger: Ledger, day: Int, amount: Int) -> Int {
+  claim succeeds == (0 <= day <= ledger.size())
+
+  ledger.preview(day, ledger.size(), amount, 0, ledger.size())
+}
+
 pub fn days_over(ledger: Ledger, limit: Int) -> (Int?, Int?) {
   claim succeeds
 
