@@ -75,8 +75,6 @@ proof fn Algebra.updated_fold_splits(
   }
 
   if start < end {
-    prove identical(updated[from..start], items[from..start])
-    prove identical(updated[end..to], items[end..to])
     @fold_updates(items[start..end], update, updated[start..end])
     @fold_splits(updated[from..end], start - from)
     @fold_splits(updated[from..to], end - from)

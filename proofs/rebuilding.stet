@@ -412,6 +412,7 @@ proof fn Algebra.rebuilding_ends(
 
   // Once the top group has its `befores`, no level has a stale node or group.
   prove every at, level in after { @is_sound_level(level, @contents(leaves, after, at)) } by {
+    // That follows for each level from the way that it was refolded.
     @refolding_mends(leaves, before, after, from, to, 0, before.size, at)
   }
 }
