@@ -37,6 +37,7 @@ Each item is a summary of just itself. Positions start at 0, and a range include
 | `read(from, to)` | Returns a range's items as a list, in order. | 2k + h |
 | `fold(from, to)` | Combines a range from left to right. An empty one gives the identity. | 4h + 20 |
 | `update(from, to, update)` | Applies an update to each item of a range. | 25h + 1 |
+| `preview(update_from, update_to, update, from, to)` | Returns what `fold(from, to)` would give after an update, without making it. | 12h + 63 |
 | `replace(from, run)` | Puts a list's items at consecutive positions, starting at `from`. | k + 16h |
 | `set(index, item)` | Replaces one item, as a list of one would. | 16h + 1 |
 | `rewrite(from, to, decide)` | Replaces each item of a range with what your function gives, or changes nothing if it declines. | 3k + 17h |
@@ -44,6 +45,15 @@ Each item is a summary of just itself. Positions start at 0, and a range include
 | `find_last(from, to, test)` | Returns the last index for which `test(fold(index, to))` is true, or none. | 11h + 22 |
 
 Here h is log2(n), rounded up, and k is the number of items in the range. A range is valid if `0 <= from <= to <= size()`, and any other fails with `InvalidRange` before any function of yours is called. A replacement's range ends at `from + run.size`. If that's too large for an Int, the refusal gives the largest Int as its end. Only `update`, `replace`, `set` and `rewrite` change the tree. An item that you put in gets every later update that covers it, and no earlier one.
+
+### Previewing
+A preview takes the arguments of an `update`, and then those of a `fold`. The two ranges needn't be the same, or overlap. If both are invalid, the refusal gives the range to update.
+
+```stet
+if days.preview(5, 12, 3, 0, days.size()) > 10 { Console.print("a day would be over capacity") }
+```
+
+The previewed update comes after every change that you've really made. A preview only reads the tree, so it works on one that you can't edit, and has no effect on a later call. It costs at most three folds, one `apply` and two `combine`s, however long its ranges are. For a million items, the limit is 303 calls.
 
 ### Rewriting
 `decide(index, item)` is given a position in the whole sequence and the item that's there, and returns `:put(new_item)` or `:decline`. So if your items are optional, `:put(none)` isn't declining. It needn't obey any law, and can be a closure. It's called once for each position, from left to right, until it declines.
@@ -59,14 +69,14 @@ match outcome {
 A rewrite works on a copy of its range, so it takes time and memory for all k items even if it's declined early.
 
 ## Speed
-The items are kept in blocks of 16, under a tree with 8 children to a node. With a million items and sums of Ints, an update, a fold or a search of a random range takes 0.2 to 0.4 µs.
+The items are kept in blocks of 16, under a tree with 8 children to a node. With a million items and sums of Ints, an update, a fold or a search of a random range takes 0.2 to 0.4 µs, and a preview that needs all three of its folds takes about three times as long as one.
 
 | Load | Each step | Time | Memory |
 |-|-|-|-|
 | demo/calendar_load.stet: 3 million bookings on 3,650 days | An update, a search, perhaps an undo, and a fold | 0.26 s | 0.5 MB |
 | demo/table_load.stet: a million rounds on a million rows | An update, a search, two folds and a `get` | 0.5 s | 19 MB |
 
-- A tree whose updates have all been of up to 32 items is about twice as fast on ranges that short. One longer update ends that for good, but a replacement or a rewrite of any length doesn't.
+- A tree whose updates have all been of up to 32 items is about twice as fast on ranges that short. One longer update ends that for good, but a preview, a replacement or a rewrite of any length doesn't.
 - Replacing or reading a million rows takes less time than making a list and a new tree of them, and rewriting them takes about one and a half times as long (demo/measure_load.stet).
 - Wide nodes trade more calls of your algebra for fewer cache misses and mispredicted branches. That pays if the functions are cheap. With summaries that allocate, it was about 15% slower than a binary tree.
 
@@ -93,7 +103,7 @@ Stet can't interpolate a bare optional, so `"{found}"` won't compile if a type t
 **Passing proves nothing beyond those samples.**
 
 ## Demos
-demo/ is a project to start from. bookings.stet makes bookings that need no undoing and finds the first day over capacity. table_view.stet resizes rows, finds the one at a scroll offset and measures a screenful. large.stet times a million items, and the three loads above print their own times. dike.stet and ledger.stet rest claims of their own on the package's. From this folder:
+demo/ is a project to start from. bookings.stet makes bookings that need no undoing and finds the first day over capacity. table_view.stet resizes rows, finds the one at a scroll offset, measures a screenful and previews a resize. large.stet times a million items, and the three loads above print their own times. dike.stet and ledger.stet rest claims of their own on the package's. From this folder:
 
     cp -r demo ../tree_demo && package=$PWD && cd ../tree_demo
     stet add "$package" acme/segment_tree
@@ -105,12 +115,14 @@ For any functions that obey the laws on all values:
 - `replace` and `set` put exactly your items into that array, and leave the rest as they were.
 - A rewrite gives your function that array's items, and changes none outside its range. If your function has no effects, the rewrite puts in exactly the items that it gives, or reports the first position that it declines.
 - `get`, `read` and `fold` give what that array would, element by element.
+- A preview gives exactly what making the update and then folding would give.
 - If a search's test stays true along the range, the search gives the place where a plain scan would stop, and none only if there isn't one.
 - A search only tries its test on the fold of one or more of its range's items, from the end that it starts at. So it never tests an empty fold.
 - The tree never applies an update to an identity of its own. This is proved where the two can be told apart: no item is the identity, including those that you've put in since, and `combine` and `apply` give the identity exactly when all of the summaries that they're given are it. That's so of an optional summary that's none only for no items. A summary that counts its items usually isn't covered, since its type has values such as no rows with a height of 5.
 
 For any functions at all:
 - A range is refused exactly when it's invalid, and a refused call changes nothing. Nor does a rewrite that's declined.
+- A refused preview gives the range to update if that's invalid, and otherwise the range to fold. No preview changes the tree, since the compiler only lets it read.
 - A rewrite calls your function once for each position, from left to right, and never after it declines.
 - No call changes the size or the algebra, and `get` returns none exactly when there's no such position.
 - A search's answer is inside its range, even if its test doesn't stay true.
@@ -143,4 +155,5 @@ A claim in your program can't rely on any of these.
 - That no update is applied to the identity of other algebras, such as a maximum whose identity is the lowest Int, or a summary that counts its items.
 - Which items a rewrite puts in, and whether it reports a decline, if your function has effects, such as editing a variable that it captures. The three conditions are proved to be kept even then.
 - That a replacement or a rewrite leaves a tree as fast on short ranges as it was.
-- Which counterexample of a law comes first, the numbers in an `InvalidRange`, and the wording of messages.
+- How long a preview takes, which demo/large.stet measures. Only its limit on calls is proved, and not one on its time or memory.
+- Which counterexample of a law comes first, the numbers in an `InvalidRange` other than a preview's, and the wording of messages.
