@@ -21,7 +21,7 @@ README.md or NOTES.md names each of these, so I don't count them as bugs. The wo
 
 ### What's called proved
 The claims say what the README's rules do, apart from these, which README.md now states.
-- The proofs take your functions to have no effects. The README said so only of a rewrite's items, and called a search's rules proved "for any functions at all". For a test with effects, they're only tested.
+- The proofs take your functions to have no effects. The README said so only of a rewrite's items, and called a search's rules proved "for any functions at all". For a test with effects, the package only tests them, though my importer could prove that such a search stays in its range. That a rewrite with effects keeps the tree valid is proved for one function, in demo/dike.stet.
 - Every rule about calls of your functions is proved of the five helpers, and not just the counts.
 - Floats that round aren't lawful, so no proof about an answer covers them.
 - No claim or test checks that a refused `fold` or `update` calls none of your functions (rule 4 of NOTES.md). It's true today. But in a scratch copy I put a call before each one's range check, and its claims were still proved. The other methods that refuse a range do claim it.
