@@ -110,7 +110,13 @@ demo/ is a project to start from. bookings.stet makes bookings that need no undo
     stet build table_view.stet -o table_view && ./table_view
 
 ## What's proved
-For any functions that obey the laws on all values:
+All of the proofs have these limits:
+- They take your functions to return. So they say nothing about one that can panic, as `+` does when it overflows. That includes the example above and the booking and table demos, whose answers are only tested.
+- They take your functions to have no effects, such as editing a captured variable. For a search whose test has effects, the rules are only tested here. A rewrite asks about each position just once, so its rules carry over to a function with effects, except where one says otherwise.
+- They're checked with Int as the summary and update types.
+- The tree calls your functions through five helpers, and each rule about those calls is proved of the helpers. That it has no other way to call them is only tested.
+
+If your functions obey the laws on all values (sums of floats don't, since they round):
 - A new tree stands for the array that it was given, and an update changes that array just as a plain loop over the range would.
 - `replace` and `set` put exactly your items into that array, and leave the rest as they were.
 - A rewrite gives your function that array's items, and changes none outside its range. If your function has no effects, the rewrite puts in exactly the items that it gives, or reports the first position that it declines.
@@ -118,20 +124,19 @@ For any functions that obey the laws on all values:
 - A preview gives exactly what making the update and then folding would give.
 - If a search's test stays true along the range, the search gives the place where a plain scan would stop, and none only if there isn't one.
 - A search only tries its test on the fold of one or more of its range's items, from the end that it starts at. So it never tests an empty fold.
-- The tree never applies an update to an identity of its own. This is proved where the two can be told apart: no item is the identity, including those that you've put in since, and `combine` and `apply` give the identity exactly when all of the summaries that they're given are it. That's so of an optional summary that's none only for no items. A summary that counts its items usually isn't covered, since its type has values such as no rows with a height of 5.
+- The tree never applies an update to an identity of its own. This is only proved if the identity always means "no items", as none does in an optional summary. That is, you never put it in as an item, and `combine` and `apply` return it exactly when every summary that they're given is the identity. A summary that counts its items usually isn't covered, since its type has values such as no rows with a height of 5.
 
-For any functions at all:
-- A range is refused exactly when it's invalid, and a refused call changes nothing. Nor does a rewrite that's declined.
+Even if your functions break the laws:
+- A range is refused exactly when it's invalid. A refused call changes nothing, and nor does a rewrite that's declined.
+- A call that's refused runs none of your functions. This isn't proved or tested for `fold` and `update`.
 - A refused preview gives the range to update if that's invalid, and otherwise the range to fold. No preview changes the tree, since the compiler only lets it read.
 - A rewrite calls your function once for each position, from left to right, and never after it declines.
 - No call changes the size or the algebra, and `get` returns none exactly when there's no such position.
 - A search's answer is inside its range, even if its test doesn't stay true.
-- Each call keeps to the table's count, and a search calls its test at most 5h + 15 times. The counts are of the five helpers through which the tree calls your functions.
+- Each call keeps to the table's count, and a search calls its test at most 5h + 15 times.
 - Each of the tree's calls ends, and doesn't panic. That leaves out running out of stack in a search, which recurses once for each level of the tree.
 - The checkers return none exactly when the samples pass. What they return is made of your samples, and really does break its law. `check_laws` reports the first law in the table that your samples break.
 - `check_laws` tries exactly the laws that the tree's answers rest on. Lawful functions pass on any samples, and others fail on some.
-
-The proofs are checked with Int as the summary and update types, and with unknown functions that are taken to return. They say nothing about a function that panics, as `+` does when it overflows. That includes the example above and the booking and table demos, whose answers are only tested.
 
 `stet prove -v` calls some of these claims weak, because it can't try laws about all values on sample trees. The proofs do refuse a method that skips its work.
 
@@ -153,7 +158,8 @@ A claim in your program can't rely on any of these.
 - That the tree calls your functions only through those five helpers. test/counted.sh reads the code for other uses of them, and two tests count the calls that arrive.
 - Other types, by comparing the tree with a plain array: lists of up to 40 words and hashes of up to 8,193 items under generated steps, and a million sums.
 - That no update is applied to the identity of other algebras, such as a maximum whose identity is the lowest Int, or a summary that counts its items.
-- Which items a rewrite puts in, and whether it reports a decline, if your function has effects, such as editing a variable that it captures. The three conditions are proved to be kept even then.
+- Which items a rewrite puts in, and whether it reports a decline, if your function has effects. The tree stays valid even then, which demo/dike.stet proves for one such function.
+- Which place a search finds, if its test has effects.
 - That a replacement or a rewrite leaves a tree as fast on short ranges as it was.
 - How long a preview takes, which demo/large.stet measures. Only its limit on calls is proved, and not one on its time or memory.
 - Which counterexample of a law comes first, the numbers in an `InvalidRange` other than a preview's, and the wording of messages.
