@@ -27,6 +27,50 @@ test "an identity that fails on either side is found" {
   expect "{on_right}" == "combine(4, identity) is 0, but the sample is 4"
 }
 
+fn higher(left: Int, right: Int) -> Int { max(left, right) }
+fn lower(left: Int, right: Int) -> Int { min(left, right) }
+
+// The highest load, under updates that add to it. Only the lowest Int is really its identity.
+fn peaks(identity: Int) -> Algebra<Int, Int> {
+  Algebra { identity, combine: higher, compose: plus, apply: plus }
+}
+
+test "an identity that only fails on an updated sample is found" {
+  below = try peaks(0).check_laws([0, 3, 8], [-2, 5])
+  expect "{below}" == "combine(identity, apply(-2, 0)) is 0, but apply(-2, 0) is -2"
+  expect peaks(Int.min_value()).check_laws([0, 3, 8], [-2, 5]) is none
+
+  above = try Algebra { ..peaks(100), combine: lower }.check_laws([40, 90], [20])
+  expect "{above}" == "combine(identity, apply(20, 90)) is 100, but apply(20, 90) is 110"
+}
+
+fn latest(left: Int, right: Int) -> Int {
+  if right != 0 { right } else { max(left, 0) }
+}
+
+test "so is one that only fails on its right" {
+  found = try Algebra { ..sums(), combine: latest }.check_laws([1], [-1])
+  expect "{found}" == "combine(apply(-1, 1), identity) is 0, but apply(-1, 1) is -1"
+}
+
+test "the identity is tried one update deep, and no further" {
+  expect peaks(0).check_laws([3, 8], [-2, 5]) is none
+}
+
+test "every law is tried on the samples themselves before the identity is tried on updated ones" {
+  identity = try peaks(0).check_laws([0, 3, 8, -2], [-2, 5])
+  expect "{identity}" == "combine(identity, -2) is 0, but the sample is -2"
+
+  setting = Algebra { ..peaks(0), compose: first, apply: first }
+  composition = try setting.check_laws([1, 2], [-7, 4])
+  expect "{composition}" == "apply(compose(-7, 4), 1) is -7, but apply(4, apply(-7, 1)) is 4"
+}
+
+test "an identity among the samples is updated like any other" {
+  found = try Algebra { ..sums(), compose: plus, apply: plus }.check_laws([0], [5])
+  expect "{found}" == "apply(5, combine(0, 0)) is 5, but combine(apply(5, 0), apply(5, 0)) is 10"
+}
+
 test "combining that isn't associative is found" {
   found = try Algebra { ..sums(), combine: distance }.check_laws([1, 2], [])
   expect found == Counterexample { trial: :associativity(1, 1, 2), left: 2, right: 0 }
