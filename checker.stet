@@ -214,7 +214,7 @@ pub fn Algebra.check_search_test(
 
 // The rest of this file defines the words that the claims use. None of it is compiled.
 
-// Whether every law holds of every choice of samples.
+// Whether every law holds of every choice of samples, and the identity holds of each updated one.
 pub spec fn Algebra.is_lawful_on<Summary: Owned + Copy + Equal, Update: Owned + Copy>(
   self,
   summaries: [Summary],
@@ -224,6 +224,7 @@ pub spec fn Algebra.is_lawful_on<Summary: Owned + Copy + Equal, Update: Owned + 
     and @is_associative_on(summaries, summaries, summaries)
     and @distributes_on(updates, summaries, summaries)
     and @composes_on(updates, updates, summaries)
+    and @has_identity_after(updates, summaries)
 }
 
 spec fn Algebra.has_identity_on<Summary: Owned + Copy + Equal, Update: Owned + Copy>(
@@ -270,6 +271,19 @@ spec fn Algebra.composes_on<Summary: Owned + Copy + Equal, Update: Owned + Copy>
   every u in firsts {
     every v in seconds {
       every a in thirds { @apply(@compose(u, v), a) == @apply(v, @apply(u, a)) }
+    }
+  }
+}
+
+spec fn Algebra.has_identity_after<Summary: Owned + Copy + Equal, Update: Owned + Copy>(
+  self,
+  updates: [Update],
+  summaries: [Summary],
+) -> Bool {
+  every u in updates {
+    every a in summaries {
+      @combine(@identity, @apply(u, a)) == @apply(u, a)
+        and @combine(@apply(u, a), @identity) == @apply(u, a)
     }
   }
 }

@@ -1,4 +1,4 @@
-import segment_tree { Algebra, Counterexample, Relapse }
+import segment_tree { Algebra, Counterexample, Relapse, SegmentTree }
 import ./words
 
 fn plus(left: Int, right: Int) -> Int { left + right }
@@ -69,6 +69,71 @@ test "every law is tried on the samples themselves before the identity is tried 
 test "an identity among the samples is updated like any other" {
   found = try Algebra { ..sums(), compose: plus, apply: plus }.check_laws([0], [5])
   expect "{found}" == "apply(5, combine(0, 0)) is 5, but combine(apply(5, 0), apply(5, 0)) is 10"
+}
+
+// With so few values, an update often takes a sample past the identity.
+type Small = Int where -4 <= it <= 4
+type Samples = List<Small> where it.size <= 4
+
+test "if the samples pass, a tree of them is right after any one of the updates" (
+  identity: Small,
+  summaries: Samples,
+  updates: Samples,
+) {
+  algebra = if each(true, false) {
+    peaks(identity)
+  } else {
+    Algebra { ..peaks(identity), combine: lower }
+  }
+
+  if algebra.check_laws(summaries, updates) is not none { return }
+  for item in summaries {
+    for update in updates {
+      var days = SegmentTree.new(algebra, List.filled(365, Int(item)))
+      days.update(0, 365, update)
+      for (from, to) in [(0, 5), (1, 5), (100, 365), (0, 365)] {
+        expect days.fold(from, to) == item + update
+      }
+    }
+  }
+}
+
+// A maximum whose identity, -100, fails on the left of some values and on the right of others.
+fn flawed(left: Int, right: Int, on_left: Samples, on_right: Samples) -> Int {
+  if left == -100 and on_left.any(value => value == right) { return -100 }
+  if right == -100 and on_right.any(value => value == left) { return -100 }
+  max(left, right)
+}
+
+// What the checker should say of that maximum, or "" if it should pass.
+fn first_flaw(summaries: Samples, updates: Samples, on_left: Samples, on_right: Samples) -> Text {
+  var tried: List<(Int, Text, Text)> = summaries.map(a => (Int(a), "{a}", "the sample"))
+  for u in updates {
+    for a in summaries { tried.push((a + u, "apply({u}, {a})", "apply({u}, {a})")) }
+  }
+
+  for (value, term, name) in tried {
+    if on_left.any(flaw => flaw == value) {
+      return "combine(identity, {term}) is -100, but {name} is {value}"
+    }
+
+    if on_right.any(flaw => flaw == value) {
+      return "combine({term}, identity) is -100, but {name} is {value}"
+    }
+  }
+
+  ""
+}
+
+test "the identity is tried by update, then by summary, then on the left and the right" (
+  summaries: Samples,
+  updates: Samples,
+  on_left: Samples,
+  on_right: Samples,
+) {
+  algebra = Algebra { ..peaks(-100), combine: flawed(_, _, on_left, on_right) }
+  message = if algebra.check_laws(summaries, updates) is some(found) { "{found}" } else { "" }
+  expect message == first_flaw(summaries, updates, on_left, on_right)
 }
 
 test "combining that isn't associative is found" {
