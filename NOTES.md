@@ -9,7 +9,7 @@ None.
 3. A search gives me the first place where my test turns true, and finds nothing only if there is none.
 4. An invalid range is refused before any function of mine is called, and changes nothing. A valid one is never refused, and an empty one is valid. If both of a preview's ranges are invalid, the refusal gives the range to update.
 5. An update, a fold, a preview or a search calls my functions only logarithmically many times. A preview's time and memory are logarithmic too, however long its ranges are.
-6. If my samples break a law, the checker tells me, and what it shows me really does break that law.
+6. If my samples break a law, or a sample update takes a sample summary to where the identity fails, the checker tells me. What it shows me is made of my samples, and really does break that law. Lawful functions pass on any samples.
 7. An item that I put in is exactly what I get back. No earlier update ever touches it, every later one that covers it does, and no item outside the range changes.
 8. A rewrite changes its whole range or nothing. It calls my function once for each position, from left to right, and never again once it declines.
 9. A read, a replacement or a rewrite calls my algebra at most four times for each item of its range, plus logarithmically many. Its time and memory go by the range too.
@@ -23,4 +23,4 @@ None.
 - A rewrite reads its whole range before it calls my function. So one that's declined early still takes time and memory for the whole range.
 - A preview checks both of its ranges, even if one is empty or they don't overlap.
 - A sequence may have no items. Its only valid range is 0..0.
-- `check_laws` tries identity, associativity, distribution and composition in that order, and returns the first counterexample. It doesn't add the identity to the samples.
+- `check_laws` tries identity, associativity, distribution and composition in that order, and returns the first counterexample. Only if those all pass does it try the identity on updated samples: the updates in order, for each one the summaries in order, and the left side before the right. It doesn't add the identity to the samples.

@@ -95,12 +95,12 @@ Nothing has to commute, and you don't need an update that does nothing. If an up
 Your functions also get values that a plain loop would never make. The tree combines the whole sequence, even if you only fold parts of it, and may compose any number of updates in a row. So leave room in your types. Doubling a run of zeros 63 times is fine on an array, but the composed factor overflows an Int, and your `compose` panics. A tree of up to 32 items never composes, so try a larger one.
 
 The tree doesn't check the laws or the test, and gives wrong answers if they're broken. So try them on samples:
-- `algebra.check_laws(summaries, updates)` tries each law on every choice of samples, in cubic time. It returns none, or a `Counterexample` with the law, the samples and both sides' values. It compares with `==`, so a float's rounding counts as a difference, and so does any NaN.
+- `algebra.check_laws(summaries, updates)` tries each law on every choice of samples, in cubic time. Last, it tries the identity, on both sides, on what each update makes of each summary. It returns none, or a `Counterexample` with the law, the samples and both sides' values. It compares with `==`, so a float's rounding counts as a difference, and so does any NaN.
 - `algebra.check_search_test(summaries, direction, test)` tries every pair of samples. It returns none, or a `Relapse` in which adding a sample made the test false again. The direction is `:forward` for `find_first`, and `:backward` for `find_last`.
 
 Stet can't interpolate a bare optional, so `"{found}"` won't compile if a type that it holds is one, as in demo/bookings.stet. Print its parts instead, as in `"{found.trial}: {[found.left, found.right]}"`.
 
-**Passing proves nothing beyond those samples.**
+**Passing proves nothing beyond those samples.** `check_laws` goes one update deep and no further. With the updates -2 and 5, it refuses 0 as the identity of a maximum on the summaries 0, 3 and 8, but passes it on 3 and 8, which take two updates to get below 0. So include each kind of summary that your items can reach, such as a negative one.
 
 ## Demos
 demo/ is a project to start from. bookings.stet makes bookings that need no undoing and finds the first day over capacity. table_view.stet resizes rows, finds the one at a scroll offset, measures a screenful and previews a resize. large.stet times a million items, and the three loads above print their own times. dike.stet and ledger.stet rest claims of their own on the package's. From this folder:
@@ -135,7 +135,7 @@ Even if your functions break the laws:
 - A search's answer is inside its range, even if its test doesn't stay true.
 - Each call keeps to the table's count, and a search calls its test at most 5h + 15 times.
 - Each of the tree's calls ends, and doesn't panic. That leaves out running out of stack in a search, which recurses once for each level of the tree.
-- The checkers return none exactly when the samples pass. What they return is made of your samples, and really does break its law. `check_laws` reports the first law in the table that your samples break.
+- The checkers return none exactly when the samples pass. What they return is made of your samples, and really does break its law. `check_laws` reports the first law in the table that your samples break. If they break none, it gives a counterexample exactly when a sample update takes a sample summary to where the identity fails.
 - `check_laws` tries exactly the laws that the tree's answers rest on. Lawful functions pass on any samples, and others fail on some.
 
 `stet prove -v` calls some of these claims weak, because it can't try laws about all values on sample trees. The proofs do refuse a method that skips its work.

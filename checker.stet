@@ -9,6 +9,9 @@ pub type Trial<Summary: Owned + Copy, Update: Owned + Copy> =
   | associativity(Summary, Summary, Summary)
   | distribution(Update, Summary, Summary)
   | composition(Update, Update, Summary)
+  // The identity, on what the update makes of the summary.
+  | left_identity_after(Update, Summary)
+  | right_identity_after(Update, Summary)
 
 // A trial in which the two sides of the law came out different.
 pub data Counterexample<Summary: Owned + Copy, Update: Owned + Copy> {
@@ -27,14 +30,18 @@ Counterexample<Summary: Owned + Copy + Shown, Update: Owned + Copy + Shown> is S
       :distribution(u, a, b) =>
         ("apply({u}, combine({a}, {b}))", "combine(apply({u}, {a}), apply({u}, {b}))")
       :composition(u, v, a) => ("apply(compose({u}, {v}), {a})", "apply({v}, apply({u}, {a}))")
+      :left_identity_after(u, a) => ("combine(identity, apply({u}, {a}))", "apply({u}, {a})")
+      :right_identity_after(u, a) => ("combine(apply({u}, {a}), identity)", "apply({u}, {a})")
     }
 
     "{left_side} is {@left}, but {right_side} is {@right}"
   }
 }
 
-// Tries each law on every choice of samples, with repeats, and returns the first counterexample.
-// That takes time that's cubic in the number of samples.
+// Tries each law on every choice of samples, with repeats, and then the identity on what each
+// update makes of each summary. It returns the first counterexample, and takes time that's cubic in
+// the number of samples. Every summary is updated, so leave out the identity unless it can be an
+// item.
 pub fn Algebra.check_laws<Summary: Owned + Copy + Equal, Update: Owned + Copy>(
   self,
   summaries: [Summary],
@@ -49,6 +56,7 @@ pub fn Algebra.check_laws<Summary: Owned + Copy + Equal, Update: Owned + Copy>(
     else @check_associativity(summaries)
     else @check_distribution(summaries, updates)
     else @check_composition(summaries, updates)
+    else @check_identity_after(summaries, updates)
 }
 
 fn Algebra.check_identity<Summary: Owned + Copy + Equal, Update: Owned + Copy>(
@@ -150,6 +158,36 @@ fn Algebra.check_composition<Summary: Owned + Copy + Equal, Update: Owned + Copy
         if left != right {
           return Counterexample { trial: :composition(u, v, a), left, right }
         }
+      }
+    }
+  }
+
+  none
+}
+
+fn Algebra.check_identity_after<Summary: Owned + Copy + Equal, Update: Owned + Copy>(
+  self,
+  summaries: [Summary],
+  updates: [Update],
+) -> Counterexample<Summary, Update>? {
+  claim (result is none) == @has_identity_after(updates, summaries)
+  claim if result is some(found) {
+    @is_broken_by(found)
+      and found.trial is :left_identity_after(_, _) | :right_identity_after(_, _)
+      and found.trial.is_drawn_from(summaries, updates)
+  }
+
+  for u in updates {
+    for a in summaries {
+      updated = @apply(u, a)
+      before = @combine(@identity, updated)
+      if before != updated {
+        return Counterexample { trial: :left_identity_after(u, a), left: before, right: updated }
+      }
+
+      behind = @combine(updated, @identity)
+      if behind != updated {
+        return Counterexample { trial: :right_identity_after(u, a), left: behind, right: updated }
       }
     }
   }
@@ -299,6 +337,8 @@ pub spec fn Algebra.is_broken_by<Summary: Owned + Copy + Equal, Update: Owned + 
     :associativity(a, b, c) => (@combine(@combine(a, b), c), @combine(a, @combine(b, c)))
     :distribution(u, a, b) => (@apply(u, @combine(a, b)), @combine(@apply(u, a), @apply(u, b)))
     :composition(u, v, a) => (@apply(@compose(u, v), a), @apply(v, @apply(u, a)))
+    :left_identity_after(u, a) => (@combine(@identity, @apply(u, a)), @apply(u, a))
+    :right_identity_after(u, a) => (@combine(@apply(u, a), @identity), @apply(u, a))
   }
 
   identical((found.left, found.right), sides) and found.left != found.right
@@ -314,6 +354,8 @@ pub spec fn Trial.is_drawn_from(self, summaries: [Summary], updates: [Update]) -
       is_sample(u, updates) and is_sample(a, summaries) and is_sample(b, summaries)
     :composition(u, v, a) =>
       is_sample(u, updates) and is_sample(v, updates) and is_sample(a, summaries)
+    :left_identity_after(u, a) | :right_identity_after(u, a) =>
+      is_sample(u, updates) and is_sample(a, summaries)
   }
 }
 
@@ -334,5 +376,8 @@ pub spec fn Algebra.keeps_laws_before<Summary: Owned + Copy + Equal, Update: Own
     :distribution(_, _, _) => @is_lawful_on(summaries, [])
     :composition(_, _, _) =>
       @is_lawful_on(summaries, []) and @distributes_on(updates, summaries, summaries)
+    :left_identity_after(_, _) | :right_identity_after(_, _) => @is_lawful_on(summaries, [])
+      and @distributes_on(updates, summaries, summaries)
+      and @composes_on(updates, updates, summaries)
   }
 }

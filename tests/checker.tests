@@ -37,10 +37,12 @@ fn peaks(identity: Int) -> Algebra<Int, Int> {
 
 test "an identity that only fails on an updated sample is found" {
   below = try peaks(0).check_laws([0, 3, 8], [-2, 5])
+  expect below == Counterexample { trial: :left_identity_after(-2, 0), left: 0, right: -2 }
   expect "{below}" == "combine(identity, apply(-2, 0)) is 0, but apply(-2, 0) is -2"
   expect peaks(Int.min_value()).check_laws([0, 3, 8], [-2, 5]) is none
 
   above = try Algebra { ..peaks(100), combine: lower }.check_laws([40, 90], [20])
+  expect above == Counterexample { trial: :left_identity_after(20, 90), left: 100, right: 110 }
   expect "{above}" == "combine(identity, apply(20, 90)) is 100, but apply(20, 90) is 110"
 }
 
@@ -50,6 +52,7 @@ fn latest(left: Int, right: Int) -> Int {
 
 test "so is one that only fails on its right" {
   found = try Algebra { ..sums(), combine: latest }.check_laws([1], [-1])
+  expect found == Counterexample { trial: :right_identity_after(-1, 1), left: 0, right: -1 }
   expect "{found}" == "combine(apply(-1, 1), identity) is 0, but apply(-1, 1) is -1"
 }
 
