@@ -160,3 +160,35 @@ fn try_invalid_previews(tree: Sums) {
 }
 
 test "so is a preview with either range invalid" { try_invalid_previews(layered(each(5, 150))) }
+
+fn forbidden<A: Owned + Copy, B: Owned + Copy>(_first: A, _second: B) -> B {
+  panic("a function of the algebra was called")
+}
+
+// The same tree, but any call of its algebra panics. A `tested claim` that a function is never
+// called wouldn't do, since it misses calls by way of a tree that was made elsewhere.
+fn untouchable<S: Owned + Copy, U: Owned + Copy>(
+  take tree: SegmentTree<S, U>,
+) -> SegmentTree<S, U> {
+  tree.algebra = Algebra<S, U> {
+    identity: tree.algebra.identity,
+    combine: forbidden,
+    compose: forbidden,
+    apply: forbidden,
+  }
+
+  tree
+}
+
+fn higher(left: Int, right: Int) -> Int { max(left, right) }
+fn plus(a: Int, b: Int) -> Int { a + b }
+
+test "so is a fold or an update of an invalid range" {
+  peak = Algebra { identity: Int.min_value(), combine: higher, compose: plus, apply: plus }
+  var booked = SegmentTree.new(peak, List.filled(365, 0))
+  booked.update(0, 200, 4)
+  var days = untouchable(booked)
+  (from, to) = each((0, 366), (-1, 5), (9, 8))
+  expect days.fold(from, to) fails InvalidRange { .. }
+  expect days.update(from, to, 1) fails InvalidRange { .. }
+}
