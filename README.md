@@ -128,7 +128,7 @@ If your functions obey the laws on all values (sums of floats don't, since they 
 
 Even if your functions break the laws:
 - A range is refused exactly when it's invalid. A refused call changes nothing, and nor does a rewrite that's declined.
-- A call that's refused runs none of your functions. This isn't proved or tested for `fold` and `update`.
+- A call that's refused runs none of your functions.
 - A refused preview gives the range to update if that's invalid, and otherwise the range to fold. No preview changes the tree, since the compiler only lets it read.
 - A rewrite calls your function once for each position, from left to right, and never after it declines.
 - No call changes the size or the algebra, and `get` returns none exactly when there's no such position.

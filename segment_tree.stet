@@ -118,6 +118,7 @@ pub fn SegmentTree.fold(self, from: Int, to: Int) -> Summary fails InvalidRange 
 
   claim terminates
   claim if @is_well_formed() { operations() <= 4 * height(@size()) + 20 }
+  claim if fails { operations() == 0 }
 
   proof if @is_well_formed() { levels_are_few(@leaves.size, @levels.size) }
   proof if @shows_emptiness() { @is_solid() }
@@ -148,6 +149,7 @@ pub fn SegmentTree.update(edit self, from: Int, to: Int, update: Update) fails I
 
   claim terminates
   claim if (old self).is_well_formed() { operations() <= 25 * height(@size()) + 1 }
+  claim if fails { operations() == 0 }
 
   proof if @is_well_formed() { levels_are_few(@leaves.size, @levels.size) }
   proof if @shows_emptiness() { @is_solid() }
