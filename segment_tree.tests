@@ -132,62 +132,41 @@ test "a tree that has had only short updates stays eager" {
   expect not tree.is_lazy
 }
 
-fn try_invalid_runs(edit tree: Sums) {
-  tested claim add never called and then never called and changed never called
+fn higher(left: Int, right: Int) -> Int { max(left, right) }
+fn plus(a: Int, b: Int) -> Int { a + b }
+fn forbidden(_first: Int, _second: Int) -> Int { panic("a function of the algebra was called") }
 
-  size = tree.size()
-  for (from, count) in [(size - 2, 3), (-1, 1), (size + 1, 0), (Int.max_value(), 2)] {
-    expect tree.replace(from, numbers(count)) fails InvalidRange { .. }
-  }
-
-  expect tree.set(size, Sum { total: 7, count: 1 }) fails InvalidRange { .. }
-  expect tree.read(3, 2) fails InvalidRange { .. }
-  expect tree.rewrite(0, size + 1, (_, _) => panic("it was called")) fails InvalidRange { .. }
+// Days whose first `booked` have a load of 4, and whose algebra panics if it's called. A `tested
+// claim` that a function is never called would miss the calls of a tree that was made elsewhere.
+fn untouchable(size: Size, booked: Int) -> SegmentTree<Int, Int> {
+  peak = Algebra { identity: Int.min_value(), combine: higher, compose: plus, apply: plus }
+  var days = SegmentTree.new(peak, List.filled(size, 0))
+  days.update(0, booked, 4)
+  days.algebra = Algebra { ..peak, combine: forbidden, compose: forbidden, apply: forbidden }
+  days
 }
 
 test "an invalid run is refused before any function is called" {
-  var tree = layered(each(5, 150))
-  try_invalid_runs(edit tree)
-}
-
-// No path of a preview composes, so a claim about `then` would count as untested.
-fn try_invalid_previews(tree: Sums) {
-  tested claim add never called and changed never called
-
-  change = Change { replaces: true, amount: 1 }
-  expect tree.preview(1, tree.size() + 1, change, 0, 4) fails InvalidRange { .. }
-  expect tree.preview(1, 4, change, 0, tree.size() + 1) fails InvalidRange { .. }
-}
-
-test "so is a preview with either range invalid" { try_invalid_previews(layered(each(5, 150))) }
-
-fn forbidden<A: Owned + Copy, B: Owned + Copy>(_first: A, _second: B) -> B {
-  panic("a function of the algebra was called")
-}
-
-// The same tree, but any call of its algebra panics. A `tested claim` that a function is never
-// called wouldn't do, since it misses calls by way of a tree that was made elsewhere.
-fn untouchable<S: Owned + Copy, U: Owned + Copy>(
-  take tree: SegmentTree<S, U>,
-) -> SegmentTree<S, U> {
-  tree.algebra = Algebra<S, U> {
-    identity: tree.algebra.identity,
-    combine: forbidden,
-    compose: forbidden,
-    apply: forbidden,
+  size = each(5, 150)
+  var days = untouchable(size, size)
+  for (from, count) in [(size - 2, 3), (-1, 1), (size + 1, 0), (Int.max_value(), 2)] {
+    expect days.replace(from, List.filled(count, 7)) fails InvalidRange { .. }
   }
 
-  tree
+  expect days.set(size, 7) fails InvalidRange { .. }
+  expect days.read(3, 2) fails InvalidRange { .. }
+  expect days.rewrite(0, size + 1, (_, _) => panic("it was called")) fails InvalidRange { .. }
 }
 
-fn higher(left: Int, right: Int) -> Int { max(left, right) }
-fn plus(a: Int, b: Int) -> Int { a + b }
+test "so is a preview with either range invalid" {
+  size = each(5, 150)
+  days = untouchable(size, size)
+  expect days.preview(1, size + 1, 1, 0, 4) fails InvalidRange { .. }
+  expect days.preview(1, 4, 1, 0, size + 1) fails InvalidRange { .. }
+}
 
 test "so is a fold or an update of an invalid range" {
-  peak = Algebra { identity: Int.min_value(), combine: higher, compose: plus, apply: plus }
-  var booked = SegmentTree.new(peak, List.filled(365, 0))
-  booked.update(0, 200, 4)
-  var days = untouchable(booked)
+  var days = untouchable(365, 200)
   (from, to) = each((0, 366), (-1, 5), (9, 8))
   expect days.fold(from, to) fails InvalidRange { .. }
   expect days.update(from, to, 1) fails InvalidRange { .. }
