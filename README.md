@@ -92,11 +92,16 @@ An `Algebra` holds an identity and three named functions: `combine(left, right)`
 
 Nothing has to commute, and you don't need an update that does nothing. If an update's effect depends on the length of a run, as adding to each item of a sum does, keep a count in the summary. A search's test has to stay true once it turns true, as the fold grows.
 
-Your functions also get values that a plain loop would never make. The tree combines the whole sequence, even if you only fold parts of it, and may compose any number of updates in a row. So leave room in your types. Doubling a run of zeros 63 times is fine on an array, but the composed factor overflows an Int, and your `compose` panics. A tree of up to 32 items never composes, so try a larger one.
+Your functions also get values that a plain loop would never make. The tree combines the whole sequence, even if you only fold parts of it, and may compose any number of updates in a row. A tree of up to 32 items never composes, so try a larger one.
+- **Leave room in your types.** Doubling a run of zeros 63 times is fine on an array, but the composed factor overflows an Int, and your `compose` panics.
+- **A composed update that overflows a float gives wrong answers silently.** Doubling those zeros 1,024 times makes the factor infinite, and some answers NaN. Have `compose` panic if its result isn't finite. To drop the composed updates before they get that large, make a new tree from `read(0, size())`.
+- **The time is only logarithmic if a composed update stays about as small and cheap as a single one.** If `compose` joins lists of steps, each update is slower than the last. Merge the steps into one of a fixed size, such as a total to add.
 
 The tree doesn't check the laws or the test, and gives wrong answers if they're broken. So try them on samples:
 - `algebra.check_laws(summaries, updates)` tries each law on every choice of samples, in cubic time. Last, it tries the identity, on both sides, on what each update makes of each summary. It returns none, or a `Counterexample` with the law, the samples and both sides' values. It compares with `==`, so a float's rounding counts as a difference, and so does any NaN.
 - `algebra.check_search_test(summaries, direction, test)` tries every pair of samples. It returns none, or a `Relapse` in which adding a sample made the test false again. The direction is `:forward` for `find_first`, and `:backward` for `find_last`.
+
+`check_laws` treats every sample summary as something that your items could be, and applies updates to it. So leave the identity out of the samples unless it can be an item. In the first example, adding -2 to the lowest Int would overflow and panic.
 
 Stet can't interpolate a bare optional, so `"{found}"` won't compile if a type that it holds is one, as in demo/bookings.stet. Print its parts instead, as in `"{found.trial}: {[found.left, found.right]}"`.
 
