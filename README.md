@@ -105,7 +105,7 @@ The tree doesn't check the laws or the test, and gives wrong answers if they're 
 
 Stet can't interpolate a bare optional, so `"{found}"` won't compile if a type that it holds is one, as in demo/bookings.stet. Print its parts instead, as in `"{found.trial}: {[found.left, found.right]}"`.
 
-**Passing proves nothing beyond those samples.** `check_laws` goes one update deep and no further. With the updates -2 and 5, it refuses 0 as the identity of a maximum on the summaries 0, 3 and 8, but passes it on 3 and 8, which take two updates to get below 0. So include each kind of summary that your items can reach, such as a negative one.
+**Passing proves nothing beyond those samples.** `check_laws` tries the identity one update deep and no further, and the other laws only on the samples themselves. With the updates -2 and 5, it refuses 0 as the identity of a maximum on the summaries 0, 3 and 8, but passes it on 3 and 8, which take two updates to get below 0. So include each kind of summary that your items can reach, such as a negative one.
 
 ## Demos
 demo/ is a project to start from. bookings.stet makes bookings that need no undoing and finds the first day over capacity. table_view.stet resizes rows, finds the one at a scroll offset, measures a screenful and previews a resize. large.stet times a million items, and the three loads above print their own times. dike.stet and ledger.stet rest claims of their own on the package's. From this folder:
