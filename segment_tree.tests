@@ -1,5 +1,6 @@
 // Tests that look inside the tree. A `tested` claim counts only the calls that are made from here.
 import random
+import ./tests/fixtures/peaks { Calendar, calendar }
 
 data Sum { total: Int, count: Int }
 
@@ -58,7 +59,7 @@ fn checked_update(edit tree: Sums, from: Int, to: Int, change: Change) {
 }
 
 // Leaves an update pending on every node, since that's when the tree has the most to do.
-fn layered(size: Int) -> Sums {
+fn pending_everywhere(size: Int) -> Sums {
   var tree = SegmentTree.new(sums(), numbers(size))
   tree.is_lazy = true
   for edit level in tree.levels {
@@ -73,7 +74,12 @@ fn layered(size: Int) -> Sums {
 test "calls give the right answers when an update is pending on every node" {
   size = each(0, 1, 2, 16, 17, 32, 33, 128, 129, 256, 1024, 2048)
   (from, to) = each((0, size), (1, size - 1), (1, size), (0, size - 1), (1, min(size, 33)), (-1, 0))
-  var tree = if each(true, false) { layered(size) } else { SegmentTree.new(sums(), numbers(size)) }
+  var tree = if each(true, false) {
+    pending_everywhere(size)
+  } else {
+    SegmentTree.new(sums(), numbers(size))
+  }
+
   if from < 0 or from > to {
     expect tree.get(-1) is none
     expect tree.fold(from, to) fails InvalidRange { .. }
@@ -117,7 +123,12 @@ fn use_each_method(edit tree: Sums, from: Int, to: Int) {
 test "every call of the algebra is counted" {
   size = 150
   (from, to) = each((0, size), (0, 140), (3, 9), (10, 40), (20, 100), (1, size - 1))
-  var tree = if each(true, false) { layered(size) } else { SegmentTree.new(sums(), numbers(size)) }
+  var tree = if each(true, false) {
+    pending_everywhere(size)
+  } else {
+    SegmentTree.new(sums(), numbers(size))
+  }
+
   use_each_method(edit tree, from, to)
 }
 
@@ -132,17 +143,20 @@ test "a tree that has had only short updates stays eager" {
   expect not tree.is_lazy
 }
 
-fn higher(left: Int, right: Int) -> Int { max(left, right) }
-fn plus(a: Int, b: Int) -> Int { a + b }
 fn forbidden(_first: Int, _second: Int) -> Int { panic("a function of the algebra was called") }
 
 // Days whose first `booked` have a load of 4, and whose algebra panics if it's called. A `tested
 // claim` that a function is never called would miss the calls of a tree that was made elsewhere.
-fn untouchable(size: Size, booked: Int) -> SegmentTree<Int, Int> {
-  peak = Algebra { identity: Int.min_value(), combine: higher, compose: plus, apply: plus }
-  var days = SegmentTree.new(peak, List.filled(size, 0))
+fn untouchable(size: Size, booked: Int) -> Calendar {
+  var days = calendar(List.filled(size, 0))
   days.update(0, booked, 4)
-  days.algebra = Algebra { ..peak, combine: forbidden, compose: forbidden, apply: forbidden }
+  days.algebra = Algebra {
+    ..days.algebra,
+    combine: forbidden,
+    compose: forbidden,
+    apply: forbidden,
+  }
+
   days
 }
 

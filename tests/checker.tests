@@ -1,47 +1,37 @@
+// Most of these tests break one part of a lawful algebra.
 import segment_tree { Algebra, Counterexample, Relapse, SegmentTree }
-import ./words
+import ./fixtures/peaks
+import ./fixtures/sums { plus, times }
+import ./fixtures/words
 
-fn plus(left: Int, right: Int) -> Int { left + right }
-fn times(left: Int, right: Int) -> Int { left * right }
 fn distance(left: Int, right: Int) -> Int { (left - right).abs() }
 fn first(left: Int, _right: Int) -> Int { left }
 fn second(_left: Int, right: Int) -> Int { right }
 
-// Sums that can be scaled. Each test below breaks one part of it.
-fn sums() -> Algebra<Int, Int> {
-  Algebra { identity: 0, combine: plus, compose: times, apply: times }
-}
-
 test "lawful functions pass, even if nothing commutes" {
-  expect sums().check_laws([-3, 0, 1, 7], [-1, 0, 2]) is none
+  expect sums.algebra().check_laws([-3, 0, 1, 7], [-1, 0, 2]) is none
   expect words.algebra().check_laws([[], ["a"], ["b", "c"]], ["", "x", "y"]) is none
 }
 
 test "an identity that fails on either side is found" {
-  on_left = try Algebra { ..sums(), combine: first }.check_laws([0, 4], [])
+  on_left = try Algebra { ..sums.algebra(), combine: first }.check_laws([0, 4], [])
   expect on_left == Counterexample { trial: :left_identity(4), left: 0, right: 4 }
   expect "{on_left}" == "combine(identity, 4) is 0, but the sample is 4"
 
-  on_right = try Algebra { ..sums(), combine: second }.check_laws([0, 4], [])
+  on_right = try Algebra { ..sums.algebra(), combine: second }.check_laws([0, 4], [])
   expect on_right == Counterexample { trial: :right_identity(4), left: 0, right: 4 }
   expect "{on_right}" == "combine(4, identity) is 0, but the sample is 4"
 }
 
-fn higher(left: Int, right: Int) -> Int { max(left, right) }
 fn lower(left: Int, right: Int) -> Int { min(left, right) }
 
-// The highest load, under updates that add to it. Only the lowest Int is really its identity.
-fn peaks(identity: Int) -> Algebra<Int, Int> {
-  Algebra { identity, combine: higher, compose: plus, apply: plus }
-}
-
 test "an identity that only fails on an updated sample is found" {
-  below = try peaks(0).check_laws([0, 3, 8], [-2, 5])
+  below = try peaks.algebra(0).check_laws([0, 3, 8], [-2, 5])
   expect below == Counterexample { trial: :left_identity_after(-2, 0), left: 0, right: -2 }
   expect "{below}" == "combine(identity, apply(-2, 0)) is 0, but apply(-2, 0) is -2"
-  expect peaks(Int.min_value()).check_laws([0, 3, 8], [-2, 5]) is none
+  expect peaks.algebra().check_laws([0, 3, 8], [-2, 5]) is none
 
-  above = try Algebra { ..peaks(100), combine: lower }.check_laws([40, 90], [20])
+  above = try Algebra { ..peaks.algebra(100), combine: lower }.check_laws([40, 90], [20])
   expect above == Counterexample { trial: :left_identity_after(20, 90), left: 100, right: 110 }
   expect "{above}" == "combine(identity, apply(20, 90)) is 100, but apply(20, 90) is 110"
 }
@@ -51,26 +41,26 @@ fn latest(left: Int, right: Int) -> Int {
 }
 
 test "so is one that only fails on its right" {
-  found = try Algebra { ..sums(), combine: latest }.check_laws([1], [-1])
+  found = try Algebra { ..sums.algebra(), combine: latest }.check_laws([1], [-1])
   expect found == Counterexample { trial: :right_identity_after(-1, 1), left: 0, right: -1 }
   expect "{found}" == "combine(apply(-1, 1), identity) is 0, but apply(-1, 1) is -1"
 }
 
 test "the identity is tried one update deep, and no further" {
-  expect peaks(0).check_laws([3, 8], [-2, 5]) is none
+  expect peaks.algebra(0).check_laws([3, 8], [-2, 5]) is none
 }
 
 test "every law is tried on the samples themselves before the identity is tried on updated ones" {
-  identity = try peaks(0).check_laws([0, 3, 8, -2], [-2, 5])
+  identity = try peaks.algebra(0).check_laws([0, 3, 8, -2], [-2, 5])
   expect "{identity}" == "combine(identity, -2) is 0, but the sample is -2"
 
-  setting = Algebra { ..peaks(0), compose: first, apply: first }
+  setting = Algebra { ..peaks.algebra(0), compose: first, apply: first }
   composition = try setting.check_laws([1, 2], [-7, 4])
   expect "{composition}" == "apply(compose(-7, 4), 1) is -7, but apply(4, apply(-7, 1)) is 4"
 }
 
 test "an identity among the samples is updated like any other" {
-  found = try Algebra { ..sums(), compose: plus, apply: plus }.check_laws([0], [5])
+  found = try Algebra { ..sums.algebra(), compose: plus, apply: plus }.check_laws([0], [5])
   expect "{found}" == "apply(5, combine(0, 0)) is 5, but combine(apply(5, 0), apply(5, 0)) is 10"
 }
 
@@ -84,9 +74,9 @@ test "if the samples pass, a tree of them is right after any one of the updates"
   updates: Samples,
 ) {
   algebra = if each(true, false) {
-    peaks(identity)
+    peaks.algebra(identity)
   } else {
-    Algebra { ..peaks(identity), combine: lower }
+    Algebra { ..peaks.algebra(identity), combine: lower }
   }
 
   if algebra.check_laws(summaries, updates) is not none { return }
@@ -134,26 +124,26 @@ test "the identity is tried by update, then by summary, then on the left and the
   on_left: Samples,
   on_right: Samples,
 ) {
-  algebra = Algebra { ..peaks(-100), combine: flawed(_, _, on_left, on_right) }
+  algebra = Algebra { ..peaks.algebra(-100), combine: flawed(_, _, on_left, on_right) }
   message = if algebra.check_laws(summaries, updates) is some(found) { "{found}" } else { "" }
   expect message == first_flaw(summaries, updates, on_left, on_right)
 }
 
 test "combining that isn't associative is found" {
-  found = try Algebra { ..sums(), combine: distance }.check_laws([1, 2], [])
+  found = try Algebra { ..sums.algebra(), combine: distance }.check_laws([1, 2], [])
   expect found == Counterexample { trial: :associativity(1, 1, 2), left: 2, right: 0 }
   expect "{found}" == "combine(combine(1, 1), 2) is 2, but combine(1, combine(1, 2)) is 0"
 }
 
 // Adding to each item of a sum needs a summary that counts its items.
 test "an update that doesn't distribute is found" {
-  found = try Algebra { ..sums(), compose: plus, apply: plus }.check_laws([1, 2], [0, 5])
+  found = try Algebra { ..sums.algebra(), compose: plus, apply: plus }.check_laws([1, 2], [0, 5])
   expect found == Counterexample { trial: :distribution(5, 1, 1), left: 7, right: 12 }
   expect "{found}" == "apply(5, combine(1, 1)) is 7, but combine(apply(5, 1), apply(5, 1)) is 12"
 }
 
 test "a composed update that doesn't act like its parts is found" {
-  found = try Algebra { ..sums(), compose: plus }.check_laws([1], [2, 3])
+  found = try Algebra { ..sums.algebra(), compose: plus }.check_laws([1], [2, 3])
   expect found == Counterexample { trial: :composition(2, 3, 1), left: 5, right: 6 }
   expect "{found}" == "apply(compose(2, 3), 1) is 5, but apply(3, apply(2, 1)) is 6"
 }
@@ -167,40 +157,30 @@ test "updates that are composed in the wrong order are found" {
 }
 
 fn either(left: Int?, right: Int?) -> Int? { left else right }
-fn raised(extra: Int, load: Int?) -> Int? { extra + try load }
 
 test "a counterexample of optionals can be printed by its parts" {
-  broken = Algebra<Int?, Int> { identity: none, combine: either, compose: times, apply: raised }
+  broken = Algebra { ..peaks.of_optionals(), combine: either, compose: times }
   found = try broken.check_laws([some(3)], [2, 5])
   expect "{found.trial}: {[found.left, found.right]}"
     == "composition(2, 5, some(3)): [some(13), some(10)]"
 }
 
 test "passing says nothing beyond the samples" {
-  broken = Algebra { ..sums(), compose: plus }
+  broken = Algebra { ..sums.algebra(), compose: plus }
   expect broken.check_laws([1, 5], [2]) is none
   expect broken.check_laws([], []) is none
 }
 
-fn float_plus(left: F64, right: F64) -> F64 { left + right }
-fn float_times(left: F64, right: F64) -> F64 { left * right }
-
 test "rounding counts as a difference" {
-  floats = Algebra<F64, F64> {
-    identity: 0.0,
-    combine: float_plus,
-    compose: float_times,
-    apply: float_times,
-  }
-
-  found = try floats.check_laws([0.1, 0.2, 0.3], [])
+  found = try sums.of_floats().check_laws([0.1, 0.2, 0.3], [])
   expect found.trial is :associativity(_, _, _)
 }
 
 test "a threshold on a sum stays true only if no item is negative" {
-  expect sums().check_search_test([0, 3, 12], each(:forward, :backward), sum => sum > 10) is none
+  expect sums.algebra().check_search_test([0, 3, 12], each(:forward, :backward), sum => sum > 10)
+    is none
 
-  found = try sums().check_search_test([0, -3, 12], :forward, sum => sum > 10)
+  found = try sums.algebra().check_search_test([0, -3, 12], :forward, sum => sum > 10)
   expect found == Relapse { reached: 12, added: -3, extended: 9 }
   expect "{found}" == "the test is true of 12, but adding -3 gives 9, of which it's false"
 }

@@ -131,16 +131,21 @@ fn any_range(size: Int, edit rng: random.Rng) -> (Int, Int) {
   (min(a, b), max(a, b))
 }
 
-// The first half of the updates are short, since a tree may treat those in a way of their own.
+// Gives short ranges for the first `short_steps` steps, and then any. A tree that has had only
+// short updates works in a way of its own, and one long update ends that for good.
+fn short_then_any_range(
+  size: Int,
+  step: Int,
+  short_steps: Int,
+  edit rng: random.Rng,
+) -> (Int, Int) {
+  if step < short_steps { short_range(size, 32, edit rng) } else { any_range(size, edit rng) }
+}
+
 fn compare_steps(size: Int, seed: Int, steps: Int) {
   var rng = random.new(seed), pair = Pair.new(size)
   for step in 0..steps {
-    (start, end) = if step < steps / 2 {
-      short_range(size, 32, edit rng)
-    } else {
-      any_range(size, edit rng)
-    }
-
+    (start, end) = short_then_any_range(size, step, steps / 2, edit rng)
     pair.update(start, end, edit rng)
     (from, to) = any_range(size, edit rng)
     pair.compare(from, to, 1 + any_position(to - from, edit rng))
@@ -163,12 +168,7 @@ fn compare_runs(size: Int, seed: Int, steps: Int) {
   var rng = random.new(seed), pair = Pair.new(size)
   for step in 0..steps {
     for _ in 0..rng.below(4) {
-      (start, end) = if step < steps / 4 {
-        short_range(size, 32, edit rng)
-      } else {
-        any_range(size, edit rng)
-      }
-
+      (start, end) = short_then_any_range(size, step, steps / 4, edit rng)
       pair.update(start, end, edit rng)
     }
 
@@ -218,12 +218,7 @@ test "a preview agrees with a plain array, after short updates, long ones and ne
   size = (1 << each(0..=13)) + each(-1, 0, 1)
   var rng = random.new(size), pair = Pair.new(size)
   for step in 0..16 {
-    (start, end) = if step < 4 {
-      short_range(size, 32, edit rng)
-    } else {
-      any_range(size, edit rng)
-    }
-
+    (start, end) = short_then_any_range(size, step, 4, edit rng)
     if step % 4 == 3 {
       pair.replace(start, end, edit rng)
     } else {

@@ -1,5 +1,5 @@
 import segment_tree { InvalidRange, SegmentTree }
-import ./words
+import ./fixtures/words
 
 test "every range of every small tree folds to its items in order" {
   plain = words.numbered(each(0..=33))

@@ -1,6 +1,6 @@
 // Runs generated steps on a tree and on a plain array, and compares every answer.
 import segment_tree { InvalidRange, SegmentTree }
-import ./words
+import ./fixtures/words
 
 type Length = Int where 0 <= it <= 40
 

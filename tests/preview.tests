@@ -1,45 +1,11 @@
 // Previewing an update.
-import segment_tree { Algebra, InvalidRange, SegmentTree }
-import ./words
-
-fn higher(left: Int, right: Int) -> Int { max(left, right) }
-fn plus(a: Int, b: Int) -> Int { a + b }
-
-fn calendar(size: Size) -> SegmentTree<Int, Int> {
-  peak = Algebra { identity: Int.min_value(), combine: higher, compose: plus, apply: plus }
-  SegmentTree.new(peak, List.filled(size, 0))
-}
-
-data Rows { count: Int, height: Int }
-type Resize = set_to(Int) | grow_by(Int)
-
-fn stack(upper: Rows, lower: Rows) -> Rows {
-  Rows { count: upper.count + lower.count, height: upper.height + lower.height }
-}
-
-fn then(earlier: Resize, later: Resize) -> Resize {
-  :grow_by(more) = later else return later
-  match earlier {
-    :set_to(height) => :set_to(height + more)
-    :grow_by(extra) => :grow_by(extra + more)
-  }
-}
-
-fn resized(resize: Resize, rows: Rows) -> Rows {
-  match resize {
-    :set_to(height) => Rows { ..rows, height: height * rows.count }
-    :grow_by(extra) => Rows { ..rows, height: rows.height + extra * rows.count }
-  }
-}
-
-fn table_view(size: Size) -> SegmentTree<Rows, Resize> {
-  empty = Rows { count: 0, height: 0 }
-  layout = Algebra { identity: empty, combine: stack, compose: then, apply: resized }
-  SegmentTree.new(layout, List.filled(size, Rows { count: 1, height: 20 }))
-}
+import segment_tree { InvalidRange, SegmentTree }
+import ./fixtures/peaks { calendar }
+import ./fixtures/tables { table_view }
+import ./fixtures/words
 
 test "a previewed booking gives the peak, and books nothing" {
-  var days = calendar(365)
+  var days = calendar(List.filled(365, 0))
   days.update(0, 200, 4)
   days.update(150, 300, 5)
   expect days.preview(140, 160, 2, 140, 160) == 11
@@ -73,24 +39,24 @@ test "a preview keeps the items and their updates in order" {
 test "a preview refuses an invalid range to update, whatever the range to fold" {
   (from, to) = each((3, 6), (0, 7), (-1, 2), (3, 2), (6, 6), (Int.min_value(), Int.max_value()))
   (fold_from, fold_to) = each((0, 5), (0, 0), (-1, 2))
-  expect calendar(5).preview(from, to, 1, fold_from, fold_to) fails problem
+  expect calendar(List.filled(5, 0)).preview(from, to, 1, fold_from, fold_to) fails problem
     and problem == InvalidRange { from, to, size: 5 }
 }
 
 test "otherwise it refuses an invalid range to fold" {
   (update_from, update_to) = each((0, 5), (1, 2), (5, 5))
   (from, to) = each((-1, 2), (0, 6), (3, 2), (6, 6), (Int.min_value(), Int.max_value()))
-  expect calendar(5).preview(update_from, update_to, 1, from, to) fails problem
+  expect calendar(List.filled(5, 0)).preview(update_from, update_to, 1, from, to) fails problem
     and problem == InvalidRange { from, to, size: 5 }
 }
 
 // Adding -1 to this identity would overflow.
 test "a preview whose ranges share no item is just a fold" {
-  days = calendar(5)
+  days = calendar(List.filled(5, 0))
   (from, to) = each((0, 1), (2, 2), (3, 5), (4, 5))
   expect days.preview(from, to, -1, 1, 3) == 0
   expect days.preview(0, 5, -1, 2, 2) == Int.min_value()
-  expect calendar(0).preview(0, 0, -1, 0, 0) == Int.min_value()
+  expect calendar([]).preview(0, 0, -1, 0, 0) == Int.min_value()
 }
 
 test "a preview can cover a million rows" {

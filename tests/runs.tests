@@ -1,32 +1,8 @@
 // Reading, replacing and rewriting runs of items.
-import segment_tree { Algebra, InvalidRange, SegmentTree }
-import ./words
-
-fn higher(left: Int, right: Int) -> Int { max(left, right) }
-fn plus(a: Int, b: Int) -> Int { a + b }
-
-fn calendar(take loads: List<Int>) -> SegmentTree<Int, Int> {
-  peak = Algebra { identity: Int.min_value(), combine: higher, compose: plus, apply: plus }
-  SegmentTree.new(peak, loads)
-}
-
-data Rows { count: Int, height: Int }
-
-fn row(height: Int) -> Rows { Rows { count: 1, height } }
-
-fn stack(upper: Rows, lower: Rows) -> Rows {
-  Rows { count: upper.count + lower.count, height: upper.height + lower.height }
-}
-
-fn grown(extra: Int, rows: Rows) -> Rows {
-  Rows { ..rows, height: rows.height + extra * rows.count }
-}
-
-fn table_view(size: Size) -> SegmentTree<Rows, Int> {
-  empty = Rows { count: 0, height: 0 }
-  layout = Algebra { identity: empty, combine: stack, compose: plus, apply: grown }
-  SegmentTree.new(layout, List.filled(size, row(20)))
-}
+import segment_tree { InvalidRange, SegmentTree }
+import ./fixtures/peaks { calendar }
+import ./fixtures/tables { row, table_view }
+import ./fixtures/words
 
 test "a read gives each item every update so far, in order" {
   var tree = SegmentTree.new(words.algebra(), words.items(words.numbered(300)))
@@ -47,14 +23,14 @@ test "a read of an invalid range is refused, and one of an empty range gives no 
 
 test "measured rows get the later updates, and not the earlier ones" {
   var view = table_view(1000)
-  view.update(0, 1000, 5)
+  view.update(0, 1000, :grow_by(5))
   view.replace(100, [30, 18, 44].map(row))
   expect view.read(99, 104) == [25, 30, 18, 44, 25].map(row)
   expect view.fold(0, 1000).height == 25_017
   expect view.find_first(0, 1000, rows => rows.height > 2547) == 101
   expect view.find_first(0, 1000, rows => rows.height > 2548) == 102
 
-  view.update(101, 900, 2)
+  view.update(101, 900, :grow_by(2))
   expect view.read(99, 104) == [25, 30, 20, 46, 27].map(row)
   expect view.fold(0, 1000).height == 26_615
 
@@ -113,15 +89,8 @@ test "a rewrite of an invalid range is refused, and one of an empty range succee
   expect days.read(0, 5) == [1, 2, 3, 4, 5]
 }
 
-fn higher_of_any(left: Int?, right: Int?) -> Int? {
-  if left is some(a) and right is some(b) { max(a, b) } else { left else right }
-}
-
-fn raised(extra: Int, peak: Int?) -> Int? { extra + try peak }
-
 test "a new item of none isn't taken for declining" {
-  peak = Algebra<Int?, Int> { identity: none, combine: higher_of_any, compose: plus, apply: raised }
-  var days = SegmentTree.new(peak, [some(3), some(9), some(4)])
+  var days = SegmentTree.new(peaks.of_optionals(), [some(3), some(9), some(4)])
   expect days.rewrite(1, 2, (_, _) => :put(none)) == :rewritten
   days.update(0, 3, 1)
   expect days.read(0, 3) == [some(4), none, some(5)]

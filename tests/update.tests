@@ -1,5 +1,6 @@
 import segment_tree { Algebra, InvalidRange, SegmentTree }
-import ./words
+import ./fixtures/peaks { calendar, higher_of_any }
+import ./fixtures/words
 
 test "overlapping updates reach each item in the order that they were made" {
   var tree = SegmentTree.new(words.algebra(), words.items(words.numbered(5)))
@@ -34,26 +35,16 @@ test "an update of an invalid range is refused, and changes nothing" {
   expect tree.fold(0, 3) == ["a", "b", "c"]
 }
 
-fn larger(left: Int, right: Int) -> Int { max(left, right) }
-fn plus(left: Int, right: Int) -> Int { left + right }
-
 // Subtracting from this identity would overflow.
 test "an update is never applied to the identity" {
-  peak = Algebra<Int, Int> {
-    identity: Int.min_value(),
-    combine: larger,
-    compose: plus,
-    apply: plus,
-  }
-
-  var tree = SegmentTree.new(peak, [3, 9, 4, 1, 5])
+  var tree = calendar([3, 9, 4, 1, 5])
   tree.update(0, 5, -10)
   tree.update(3, 5, -1)
   expect tree.fold(2, 5) == -6 and tree.fold(2, 2) == Int.min_value()
 
   // Only a tree with levels stores identities, and these sizes leave most of a group spare.
   size = each(17, 33, 129, 1025)
-  var large = SegmentTree.new(peak, List.filled(size, 0))
+  var large = calendar(List.filled(size, 0))
   for (from, to) in [(0, size), (1, size - 1), (0, size)] { large.update(from, to, -1) }
   for at in 1..size - 1 {
     expect large.get(at) == -3 and large.fold(0, at) == -2 and large.fold(at, size) == -2
@@ -62,17 +53,13 @@ test "an update is never applied to the identity" {
   }
 }
 
-fn larger_of_any(left: Int?, right: Int?) -> Int? {
-  if left is some(a) and right is some(b) { max(a, b) } else { left else right }
-}
-
 fn the_later(_earlier: Int?, later: Int?) -> Int? { later }
 fn replaced(update: Int?, _peak: Int?) -> Int? { update }
 
 test "an update or an item that's none isn't taken for a missing one" {
   peak = Algebra<Int?, Int?> {
     identity: none,
-    combine: larger_of_any,
+    combine: higher_of_any,
     compose: the_later,
     apply: replaced,
   }
