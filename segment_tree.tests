@@ -71,24 +71,32 @@ fn pending_everywhere(size: Int) -> Sums {
   tree
 }
 
-test "calls give the right answers when an update is pending on every node" {
-  size = each(0, 1, 2, 16, 17, 32, 33, 128, 129, 256, 1024, 2048)
-  (from, to) = each((0, size), (1, size - 1), (1, size), (0, size - 1), (1, min(size, 33)), (-1, 0))
-  var tree = if each(true, false) {
-    pending_everywhere(size)
-  } else {
-    SegmentTree.new(sums(), numbers(size))
-  }
+// Runs the test that calls it on a tree with nothing pending, and on one with the most pending.
+fn each_tree(size: Int) -> Sums {
+  if each(true, false) { pending_everywhere(size) } else { SegmentTree.new(sums(), numbers(size)) }
+}
 
-  if from < 0 or from > to {
-    expect tree.get(-1) is none
-    expect tree.fold(from, to) fails InvalidRange { .. }
-    expect tree.find_first(from, to, _ => true) fails InvalidRange { .. }
-    expect tree.find_last(from, to, _ => true) fails InvalidRange { .. }
-    expect tree.update(from, to, Change { replaces: true, amount: 1 }) fails InvalidRange { .. }
-    return
-  }
+// The smallest sizes, and those around where a tree gains a block or a level.
+const edge_sizes = [0, 1, 2, 16, 17, 32, 33, 128, 129, 256, 1024, 2048]
 
+test "a negative or backward range is refused, with nothing pending or with everything" {
+  var tree = each_tree(each(edge_sizes))
+  (from, to) = each((-1, 0), (0, -1), (1, 0), (1, -1))
+  expect tree.get(-1) is none
+  expect tree.fold(from, to) fails InvalidRange { .. }
+  expect tree.find_first(from, to, _ => true) fails InvalidRange { .. }
+  expect tree.find_last(from, to, _ => true) fails InvalidRange { .. }
+  expect tree.update(from, to, Change { replaces: true, amount: 1 }) fails InvalidRange { .. }
+}
+
+test "a get, a fold, a search and an update are right, with nothing pending or with everything" {
+  size = each(edge_sizes)
+  (from, to) = each((0, size), (1, size - 1), (1, size), (0, size - 1), (1, min(size, 33)))
+
+  // The two smallest sizes make some of those backward, and the test above has them.
+  if from > to { return }
+
+  var tree = each_tree(size)
   expect (tree.get(from) is none) == (from == size)
   expect tree.fold(from, to).count == to - from
   for wanted in [1, max(1, to - from - 16), max(1, to - from), to - from + 1] {
@@ -123,16 +131,11 @@ fn use_each_method(edit tree: Sums, from: Int, to: Int) {
 test "every call of the algebra is counted" {
   size = 150
   (from, to) = each((0, size), (0, 140), (3, 9), (10, 40), (20, 100), (1, size - 1))
-  var tree = if each(true, false) {
-    pending_everywhere(size)
-  } else {
-    SegmentTree.new(sums(), numbers(size))
-  }
-
+  var tree = each_tree(size)
   use_each_method(edit tree, from, to)
 }
 
-test "a tree that has had only short updates stays eager" {
+test "short updates, new items and previews leave a tree eager" {
   var tree = SegmentTree.new(sums(), numbers(300))
   tree.update(5, 30, Change { replaces: false, amount: 1 })
   tree.replace(0, numbers(300))
@@ -160,7 +163,7 @@ fn untouchable(size: Size, booked: Int) -> Calendar {
   days
 }
 
-test "an invalid run is refused before any function is called" {
+test "an invalid read, replacement or rewrite is refused before any function is called" {
   size = each(5, 150)
   var days = untouchable(size, size)
   for (from, count) in [(size - 2, 3), (-1, 1), (size + 1, 0), (Int.max_value(), 2)] {
@@ -172,14 +175,14 @@ test "an invalid run is refused before any function is called" {
   expect days.rewrite(0, size + 1, (_, _) => panic("it was called")) fails InvalidRange { .. }
 }
 
-test "so is a preview with either range invalid" {
+test "a preview with either range invalid is refused before any function is called" {
   size = each(5, 150)
   days = untouchable(size, size)
   expect days.preview(1, size + 1, 1, 0, 4) fails InvalidRange { .. }
   expect days.preview(1, 4, 1, 0, size + 1) fails InvalidRange { .. }
 }
 
-test "so is a fold or an update of an invalid range" {
+test "a fold or an update of an invalid range is refused before any function is called" {
   var days = untouchable(365, 200)
   (from, to) = each((0, 366), (-1, 5), (9, 8))
   expect days.fold(from, to) fails InvalidRange { .. }

@@ -40,7 +40,7 @@ fn latest(left: Int, right: Int) -> Int {
   if right != 0 { right } else { max(left, 0) }
 }
 
-test "so is one that only fails on its right" {
+test "an identity that only fails on the right of an updated sample is found" {
   found = try Algebra { ..sums.algebra(), combine: latest }.check_laws([1], [-1])
   expect found == Counterexample { trial: :right_identity_after(-1, 1), left: 0, right: -1 }
   expect "{found}" == "combine(apply(-1, 1), identity) is 0, but apply(-1, 1) is -1"

@@ -158,7 +158,7 @@ test "a tree of any size agrees with a plain array" (size: u16, seed: u16) {
   compare_steps(Int(size) % 1200, Int(seed), 24)
 }
 
-test "so does one whose size is at or beside a power of two" {
+test "a tree whose size is at or beside a power of two agrees with a plain array" {
   size = (1 << each(0..=13)) + each(-1, 0, 1)
   compare_steps(size, size, 40)
 }
@@ -196,7 +196,7 @@ test "a tree that's given new items agrees with a plain array" (size: u16, seed:
   compare_runs(Int(size) % 1200, Int(seed), 12)
 }
 
-test "so does one with new items whose size is at or beside a power of two" {
+test "a tree that's given new items agrees with a plain array, at or beside a power of two" {
   size = (1 << each(0..=13)) + each(-1, 0, 1)
   compare_runs(size, size, 24)
 }

@@ -43,7 +43,7 @@ test "a preview refuses an invalid range to update, whatever the range to fold" 
     and problem == InvalidRange { from, to, size: 5 }
 }
 
-test "otherwise it refuses an invalid range to fold" {
+test "a preview refuses an invalid range to fold, if the range to update is valid" {
   (update_from, update_to) = each((0, 5), (1, 2), (5, 5))
   (from, to) = each((-1, 2), (0, 6), (3, 2), (6, 6), (Int.min_value(), Int.max_value()))
   expect calendar(List.filled(5, 0)).preview(update_from, update_to, 1, from, to) fails problem

@@ -43,7 +43,7 @@ test "a search finds each place in each range, and only ever tests true folds" {
   }
 }
 
-test "so does a search under pending updates" {
+test "a search under pending updates finds each place, and only ever tests true folds" {
   size = each(33, 129, 200)
   (tree, plain) = updated_words(size)
   (from, to) = each((0, size), (1, size - 1), (15, 33))

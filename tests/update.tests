@@ -36,7 +36,7 @@ test "an update of an invalid range is refused, and changes nothing" {
 }
 
 // Subtracting from this identity would overflow.
-test "an update is never applied to the identity" {
+test "the tree never applies an update to an identity of its own" {
   var tree = calendar([3, 9, 4, 1, 5])
   tree.update(0, 5, -10)
   tree.update(3, 5, -1)
