@@ -176,6 +176,11 @@ test "rounding counts as a difference" {
   expect found.trial is :associativity(_, _, _)
 }
 
+test "a NaN counts as a difference" {
+  found = try sums.of_floats().check_laws([1.0, 0.0 / 0.0], [2.0])
+  expect "{found}" == "combine(identity, NaN) is NaN, but the sample is NaN"
+}
+
 test "a threshold on a sum stays true only if no item is negative" {
   expect sums.algebra().check_search_test([0, 3, 12], each(:forward, :backward), sum => sum > 10)
     is none
@@ -183,6 +188,11 @@ test "a threshold on a sum stays true only if no item is negative" {
   found = try sums.algebra().check_search_test([0, -3, 12], :forward, sum => sum > 10)
   expect found == Relapse { reached: 12, added: -3, extended: 9 }
   expect "{found}" == "the test is true of 12, but adding -3 gives 9, of which it's false"
+}
+
+test "a backward search's test gets the first relapse, in the order of the samples" {
+  found = try sums.algebra().check_search_test([4, 11, -1, 12, -5], :backward, sum => sum > 10)
+  expect "{found}" == "the test is true of 11, but adding -1 gives 10, of which it's false"
 }
 
 test "a test can suit one direction and not the other" {

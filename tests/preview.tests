@@ -15,6 +15,20 @@ test "a previewed booking gives the peak, and books nothing" {
   expect days.read(148, 152) == [4, 4, 9, 9]
 }
 
+test "a booking that's previewed as over capacity is declined by a rewrite, and books nothing" {
+  var days = calendar(List.filled(30, 0))
+  days.update(3, 10, 4)
+  days.update(8, 15, 7)
+  expect days.fold(0, 8) == 4
+  expect days.find_first(0, 30, peak => peak > 10) == 8
+  expect days.find_last(0, 30, peak => peak > 10) == 9
+  expect days.preview(5, 12, 3, 0, 30) == 14
+
+  outcome = days.rewrite(5, 12, (_, load) => if load + 3 > 10 { :decline } else { :put(load + 3) })
+  expect outcome == :declined_at(8)
+  expect days.read(5, 12) == [4, 4, 4, 11, 11, 7, 7]
+}
+
 test "a previewed resize comes after the real ones, however the ranges overlap" {
   var view = table_view(1000)
   view.update(0, 1000, :grow_by(5))

@@ -89,6 +89,13 @@ test "a rewrite of an invalid range is refused, and one of an empty range succee
   expect days.read(0, 5) == [1, 2, 3, 4, 5]
 }
 
+test "a tree of no items accepts an update and a rewrite of 0..0, and refuses to set an item" {
+  var days = calendar([])
+  expect days.update(0, 0, -1) succeeds
+  expect days.rewrite(0, 0, (_, _) => :decline) == :rewritten
+  expect days.set(0, 1) fails problem and "{problem}" == "0..1 isn't a range within 0..0"
+}
+
 test "a new item of none isn't taken for declining" {
   var days = SegmentTree.new(peaks.of_optionals(), [some(3), some(9), some(4)])
   expect days.rewrite(1, 2, (_, _) => :put(none)) == :rewritten

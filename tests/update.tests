@@ -1,5 +1,6 @@
 import segment_tree { Algebra, InvalidRange, SegmentTree }
 import ./fixtures/peaks { calendar, higher_of_any }
+import ./fixtures/sums
 import ./fixtures/words
 
 test "overlapping updates reach each item in the order that they were made" {
@@ -71,4 +72,36 @@ test "an update or an item that's none isn't taken for a missing one" {
   expect tree.fold(1, 299) is none
   expect tree.find_first(1, 300, load => load is not none) == 299
   expect tree.find_last(0, 299, load => load is not none) == 0
+}
+
+test "a tree and its copy don't get each other's changes" {
+  var original = calendar(List.filled(365, 0))
+  original.update(0, 200, 4)
+  var other = copy original
+  other.update(150, 300, 5)
+  original.set(199, 1)
+  expect original.read(198, 202) == [4, 1, 0, 0] and original.fold(0, 365) == 4
+  expect other.read(198, 202) == [9, 9, 5, 5] and other.fold(0, 365) == 9
+}
+
+fn never_composed(_earlier: Int, _later: Int) -> Int { panic("two updates were composed") }
+
+test "a tree of 32 items never composes" {
+  algebra = Algebra { ..peaks.algebra(), compose: never_composed }
+  var days = SegmentTree.new(algebra, List.filled(32, 0))
+  days.update(0, 32, 1)
+  days.update(0, 32, 2)
+  days.update(1, 31, 4)
+  expect days.read(0, 2) == [3, 7]
+  expect days.find_last(0, 32, peak => peak > 3) == 30
+  expect days.preview(0, 1, 10, 0, 32) == 13
+}
+
+// A factor that has been doubled 1,024 times is infinite, and would make these zeros NaN.
+test "a new tree made from a read starts with no composed updates" {
+  var first = SegmentTree.new(sums.of_floats(), List.filled(100, 0.0))
+  for _ in 0..1000 { first.update(0, 100, 2.0) }
+  var second = SegmentTree.new(sums.of_floats(), first.read(0, 100))
+  for _ in 0..1000 { second.update(0, 100, 2.0) }
+  expect second.get(5) == 0.0 and second.fold(1, 99) == 0.0
 }
