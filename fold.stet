@@ -97,33 +97,3 @@ fn SegmentTree.fold_range(self, from: Int, to: Int) -> Summary {
     (first, last, depth) = (parent(first), parent(last), depth + 1)
   }
 }
-
-// Gives a summary from inside one of an item's ancestors the updates that are pending at that node
-// and above it.
-inline fn SegmentTree.seen_from_root(
-  self,
-  item: Size,
-  depth: Depth,
-  take inside: Summary,
-) -> Summary {
-  spec seen = @algebra.updated(@algebra.owed(@levels, node_of(item, depth), depth), old inside)
-
-  require item < @leaves.size, depth <= @levels.size
-  claim if @algebra.is_lawful() { identical(result, seen) }
-  claim operations() <= @levels.size - depth
-
-  var node = ancestor(item, depth), summary = inside
-  for done, level in @levels[depth..] {
-    invariant node == node_of(item, depth + done)
-    invariant if @algebra.is_lawful() {
-      identical(@algebra.updated(@algebra.owed(@levels, node, depth + done), summary), seen)
-    }
-
-    invariant operations() <= done
-
-    summary = with_pending(@algebra, level[parent(node)].pendings[slot(node)], summary)
-    node = parent(node)
-  }
-
-  summary
-}

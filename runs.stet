@@ -46,39 +46,6 @@ fn SegmentTree.read_blocks(self, from: Int, to: Int) -> List<Summary> {
   run
 }
 
-// Returns the updates that are pending at a block and above it, as one.
-inline fn SegmentTree.pending_above(self, block: Size) -> Update? {
-  spec owed = @algebra.owed(@levels, block, 0)
-
-  claim if @algebra.is_lawful() { @algebra.act_alike(result, owed) }
-  claim operations() <= @levels.size
-
-  var node: Int = block, pending: Update? = none
-  for depth, level in @levels {
-    invariant if @algebra.is_lawful() {
-      @algebra.act_alike(@algebra.in_turn(pending, @algebra.owed(@levels, node, depth)), owed)
-    }
-
-    invariant operations() <= depth
-
-    proof if @algebra.is_lawful() and level.get(parent(node)) is some(group) {
-      @algebra.updates_regroup(
-        pending,
-        group.pendings[slot(node)],
-        @algebra.owed(@levels, parent(node), depth + 1),
-      )
-    }
-
-    if level[parent(node)].pendings[slot(node)] is some(later) {
-      pending = followed_by(@algebra, pending, later)
-    }
-
-    node = parent(node)
-  }
-
-  pending
-}
-
 // Moves every pending update off the paths to a range's ends, without changing any item outside the
 // range. Whatever is then pending above an item of the range is only owed to such items.
 fn settle_ends<S: Owned + Copy, U: Owned + Copy>(

@@ -622,15 +622,6 @@ fn SegmentTree.is_covered(self, depth: Depth, index: Int, from: Size, to: Size) 
   ancestor(from - 1, depth) < index and (index < ancestor(to, depth) or to == @leaves.size)
 }
 
-// A node's own pending update is earlier than those above it.
-inline fn under<S: Owned + Copy, U: Owned + Copy>(
-  algebra: Algebra<S, U>,
-  own: U?,
-  above: U?,
-) -> U? {
-  if above is some(later) { followed_by(algebra, own, later) } else { own }
-}
-
 // A search's only way to panic. Having a name lets the claims say that a well-formed tree never
 // gets here, which the prover can't show of a plain guard inside a recursion.
 fn left_the_tree() -> never {

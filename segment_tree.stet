@@ -5,7 +5,17 @@
 
 pub module
 
-part algebra, checker, fold, model, nodes, runs, search, shape, update
+// The caller's functions, and the checker for their laws.
+part algebra, checker
+
+// The layout, and the helpers that several methods share.
+part nodes, pending, summaries
+
+// The work behind the methods in this file.
+part build, fold, runs, search, update
+
+// What the claims mean, and why they hold. None of it is compiled.
+part model, shape
 part proofs/closing, proofs/identity, proofs/laws, proofs/opening, proofs/reading
 part proofs/rebuilding, proofs/searching
 
@@ -17,7 +27,8 @@ pub type SegmentTree<Summary: Owned + Copy, Update: Owned + Copy> {
   levels: List<Level<Summary, Update>>,
   // The fold of all of the items.
   total: Summary,
-  // Until an update of a long range sets this, nothing is pending and the leaves are the items.
+  // A tree starts out eager: each update goes straight to the leaves, so nothing is pending and the
+  // leaves are the items. The first update of a long range makes it lazy for good.
   is_lazy: Bool = false,
 } where levels.size <= max_levels
   claim every pub method {
@@ -156,7 +167,7 @@ pub fn SegmentTree.update(edit self, from: Int, to: Int, update: Update) fails I
   check_range(from, to, @size())
   if from == to { return }
   if @can_scan(from, to) {
-    @total = update_items(@algebra, edit @leaves, edit @levels, from, to, update)
+    @total = update_eagerly(@algebra, edit @leaves, edit @levels, from, to, update)
     return
   }
 
@@ -164,7 +175,7 @@ pub fn SegmentTree.update(edit self, from: Int, to: Int, update: Update) fails I
   @total = if to - from == @size() and not @levels.is_empty() {
     update_all(@algebra, @leaves, edit @levels, update)
   } else {
-    update_range(@algebra, edit @leaves, edit @levels, from, to, update)
+    update_lazily(@algebra, edit @leaves, edit @levels, from, to, update)
   }
 }
 

@@ -1,13 +1,12 @@
-// Updates. Each returns the new fold of all of the items. A range here is valid, and isn't empty.
-//
-// Updates needn't commute, so a node's pending update is pushed to its children before any later
-// change below it.
+// The three ways to update a range: `update_eagerly`, `update_all` and `update_lazily`. Each of
+// those returns the new fold of all of the items, and their helpers follow them. A range here is
+// valid, and isn't empty.
 
 part of segment_tree
 
-// Updates a short range item by item, which leaves nothing pending. The tree can't have any pending
-// updates already.
-fn update_items<S: Owned + Copy, U: Owned + Copy>(
+// For a short range of an eager tree, which has nothing pending. Updates each item at once, so the
+// tree stays eager.
+fn update_eagerly<S: Owned + Copy, U: Owned + Copy>(
   algebra: Algebra<S, U>,
   edit items: [S],
   edit levels: [Level<S, U>],
@@ -55,7 +54,7 @@ fn update_items<S: Owned + Copy, U: Owned + Copy>(
   total
 }
 
-// Updates every item by changing only the top group.
+// For the whole sequence. Leaves the update pending on the top group's children.
 fn update_all<S: Owned + Copy, U: Owned + Copy>(
   algebra: Algebra<S, U>,
   _items: [S],
@@ -88,9 +87,9 @@ fn update_all<S: Owned + Copy, U: Owned + Copy>(
   total
 }
 
-// Goes down to the blocks at the range's two ends, and leaves the update pending on the nodes
-// between those paths. Then it comes back up them, and works out their summaries.
-fn update_range<S: Owned + Copy, U: Owned + Copy>(
+// For any other range. Goes down to the blocks at its two ends, and leaves the update pending on
+// the nodes between those paths. Then it comes back up them, and works out their summaries.
+fn update_lazily<S: Owned + Copy, U: Owned + Copy>(
   algebra: Algebra<S, U>,
   edit items: [S],
   edit levels: [Level<S, U>],
@@ -144,159 +143,6 @@ fn update_range<S: Owned + Copy, U: Owned + Copy>(
   total = carry_up(algebra, items, edit levels, from, to, left_block, right_block)
   proof algebra.same_items(items, opened, levels)
   total
-}
-
-// Pushes every pending update off the paths to two blocks, and leaves any new one pending on the
-// nodes between the paths. Returns what the two blocks' items still have to get.
-inline fn open_paths<S: Owned + Copy, U: Owned + Copy>(
-  algebra: Algebra<S, U>,
-  _items: [S],
-  edit levels: [Level<S, U>],
-  from: Int,
-  to: Int,
-  update: U?,
-) -> (U?, U?) {
-  spec first = block_of(from)
-  spec last = block_of(to - 1)
-  spec fits = has_shape(_items.size, old levels) and 0 <= from < to <= _items.size
-
-  claim if fits { has_shape(_items.size, levels) }
-  claim if fits {
-    algebra.are_opened(old levels, levels, from, to, update, 0)
-      and identical(result.0, if first == last { none } else { algebra.owed(old levels, first, 0) })
-      and identical(result.1, algebra.owed(old levels, last, 0))
-  }
-
-  claim if fits { operations() <= max(60 * levels.size - 32, 0) }
-  claim if fits and update is none { operations() <= max(32 * levels.size - 32, 0) }
-
-  var left: U? = none, right: U? = none
-  for depth in reverse 0..levels.size {
-    // The levels above are done, and those below are untouched.
-    invariant if fits {
-      algebra.are_opened(old levels, levels, from, to, update, depth)
-    }
-
-    invariant if fits {
-      identical(right, algebra.owed(old levels, node_of(to - 1, depth), depth))
-        and identical(
-          left,
-          if node_of(from, depth) == node_of(to - 1, depth) {
-            none
-          } else {
-            algebra.owed(old levels, node_of(from, depth), depth)
-          },
-        )
-    }
-
-    invariant if fits { operations() <= max(60 * (levels.size - depth) - 32, 0) }
-    invariant if fits and update is none { operations() <= max(32 * (levels.size - depth) - 32, 0) }
-
-    a = ancestor(from, depth)
-    b = ancestor(to - 1, depth)
-    open_level(algebra, edit levels[depth], a, b, edit left, edit right, update)
-  }
-
-  (left, right)
-}
-
-// Takes both paths down a level, to the nodes a and b. `left` and `right` have been taken from the
-// latest node on each path, and not yet pushed. Until the paths part, only `right` is used.
-inline fn open_level<S: Owned + Copy, U: Owned + Copy>(
-  algebra: Algebra<S, U>,
-  edit level: Level<S, U>,
-  a: Int,
-  b: Int,
-  edit left: U?,
-  edit right: U?,
-  update: U?,
-) {
-  spec left_pending = (old level)[parent(a)].pendings[slot(a)]
-  spec right_pending = (old level)[parent(b)].pendings[slot(b)]
-  spec fits = slot(b) < (old level)[parent(b)].size
-    and (parent(a) == parent(b) or (old level)[parent(a)].size == group_size)
-
-  require 0 <= a <= b < level.size * group_size
-  claim level.size == old level.size
-    and every index, each in level { each.size == (old level)[index].size }
-  claim if fits {
-    algebra.is_opened(old level, level, a, b, old left, old right, update)
-  }
-
-  claim if fits {
-    identical(right, algebra.in_turn(right_pending, old right))
-      and identical(
-        left,
-        if a == b {
-          old left
-        } else {
-          algebra.in_turn(left_pending, if parent(a) == parent(b) { old right } else { old left })
-        },
-      )
-  }
-
-  claim operations() <= if parent(a) == parent(b) { 28 } else { 60 }
-  claim if update is none {
-    operations() <= if old left is none and old right is none { 0 } else { 32 }
-  }
-
-  edit group = level[parent(b)]
-  push_down(algebra, edit group, right)
-  right = group.pendings[slot(b)].take()
-  if a == b { return }
-  if parent(a) == parent(b) {
-    left = group.pendings[slot(a)].take()
-    return update_children(algebra, edit group, slot(a) + 1, slot(b), update)
-  }
-
-  update_children(algebra, edit group, 0, slot(b), update)
-  edit left_group = level[parent(a)]
-  push_down(algebra, edit left_group, left)
-  left = left_group.pendings[slot(a)].take()
-  update_children(algebra, edit left_group, slot(a) + 1, group_size, update)
-}
-
-// Hands the update that was pending on a group to each of its children.
-inline fn push_down<S: Owned + Copy, U: Owned + Copy>(
-  algebra: Algebra<S, U>,
-  edit group: Group<S, U>,
-  pending: U?,
-) {
-  claim algebra.are_updated(old group, group, 0, group.size, pending)
-  claim operations() <= if pending is none { 0 } else { 2 * group_size }
-
-  update = pending else return
-  if group.size < group_size {
-    return update_children(algebra, edit group, 0, group.size, pending)
-  }
-
-  // With constant bounds, these loops are unrolled.
-  for k in 0..group_size {
-    group.summaries[k] = algebra.call_apply(update, group.summaries[k])
-  }
-
-  for k in 0..group_size {
-    group.pendings[k] = followed_by(algebra, group.pendings[k], update)
-  }
-}
-
-// Updates every item below some of a group's children, by changing only the group.
-inline fn update_children<S: Owned + Copy, U: Owned + Copy>(
-  algebra: Algebra<S, U>,
-  edit group: Group<S, U>,
-  from: Int,
-  to: Int,
-  pending: U?,
-) {
-  require 0 <= from, to <= group_size
-  claim algebra.are_updated(old group, group, from, to, pending)
-  claim operations() <= if pending is none { 0 } else { 2 * max(to - from, 0) }
-
-  update = pending else return
-  for k in from..to {
-    group.summaries[k] = algebra.call_apply(update, group.summaries[k])
-    group.pendings[k] = followed_by(algebra, group.pendings[k], update)
-  }
 }
 
 // Gives each of a block's items the update that was pending on it, and those that are in the range
@@ -441,33 +287,4 @@ inline fn close_level<S: Owned + Copy, U: Owned + Copy>(
   edit left_group = level[parent(a)]
   swap(edit left_group.summaries[slot(a)], edit left)
   left = summarize(algebra, edit left_group)
-}
-
-// Works out a group's `befores`, and returns the fold of its children. Folding its spare ones too
-// is faster than a test.
-inline fn summarize<S: Owned + Copy, U: Owned + Copy>(
-  algebra: Algebra<S, U>,
-  edit group: Group<S, U>,
-) -> S {
-  claim identical(group, Group { ..old group, befores: group.befores })
-  claim identical(group.befores[0], (old group).befores[0])
-  claim if algebra.is_lawful() {
-    algebra.has_befores(group) and identical(result, algebra.plain_fold(group.summaries))
-  }
-
-  claim operations() < group_size
-
-  var folded = group.summaries[0]
-  for k in 1..group_size {
-    invariant if algebra.is_lawful() {
-      identical(folded, algebra.plain_fold(group.summaries[..k])) and every j in 1..k {
-        identical(group.befores[j], algebra.plain_fold(group.summaries[..j]))
-      }
-    }
-
-    group.befores[k] = folded
-    folded = algebra.call_combine(folded, group.summaries[k])
-  }
-
-  folded
 }
