@@ -263,12 +263,12 @@ fn SegmentTree.first_inside(
   index: Size,
   from: Int,
   to: Int,
-  take pending: Update?,
-  take skipped: Summary,
+  take above: Update?,
+  take seen: Summary,
   is_reached: fn(Summary) -> Bool,
 ) -> Int {
   spec fits = @is_well_formed() and @has_node(index, depth)
-  spec is_ready = fits and @is_ready_for_first(index, depth, from, to, old pending, old skipped)
+  spec is_ready = fits and @is_ready_for_first(index, depth, from, to, old above, old seen)
   spec is_due = is_ready and @has_first(index, depth, from, to, is_reached)
 
   require depth <= @levels.size
@@ -284,11 +284,11 @@ fn SegmentTree.first_inside(
 
   claim operations() <= 17 * depth + 30 except [is_reached]
   claim tests() <= 7 * depth + 15 except [is_reached]
-  claim if fits and depth == 0 and old pending is none {
+  claim if fits and depth == 0 and old above is none {
     operations() < @leaves.size and tests() < @leaves.size
   } except [is_reached]
 
-  var node = index, above = pending, seen = skipped
+  var node = index
   for below in reverse 0..depth {
     invariant if fits {
       0 <= node <= node_of(@leaves.size - 1, below)
@@ -299,7 +299,7 @@ fn SegmentTree.first_inside(
     invariant if is_ready { @is_ready_for_first(node, below, from, to, above, seen) }
     invariant if is_due { @has_first(node, below, from, to, is_reached) }
     invariant operations() <= 17 * (depth - below) and tests() <= 7 * (depth - below)
-    invariant if depth == 0 { identical(above, old pending) }
+    invariant if depth == 0 { identical(above, old above) }
 
     group = @levels[below].get(node) else left_the_tree()
     k = @first_child(group, node, below, from, to, above, edit seen, is_reached)
@@ -319,12 +319,12 @@ fn SegmentTree.last_inside(
   index: Size,
   from: Int,
   to: Int,
-  take pending: Update?,
-  take skipped: Summary,
+  take above: Update?,
+  take seen: Summary,
   is_reached: fn(Summary) -> Bool,
 ) -> Int {
   spec fits = @is_well_formed() and @has_node(index, depth)
-  spec is_ready = fits and @is_ready_for_last(index, depth, from, to, old pending, old skipped)
+  spec is_ready = fits and @is_ready_for_last(index, depth, from, to, old above, old seen)
   spec is_due = is_ready and @has_last(index, depth, from, to, is_reached)
 
   require depth <= @levels.size
@@ -340,11 +340,11 @@ fn SegmentTree.last_inside(
 
   claim operations() <= 17 * depth + 30 except [is_reached]
   claim tests() <= 7 * depth + 15 except [is_reached]
-  claim if fits and depth == 0 and old pending is none {
+  claim if fits and depth == 0 and old above is none {
     operations() < @leaves.size and tests() < @leaves.size
   } except [is_reached]
 
-  var node = index, above = pending, seen = skipped
+  var node = index
   for below in reverse 0..depth {
     invariant if fits {
       0 <= node <= node_of(@leaves.size - 1, below)
@@ -355,7 +355,7 @@ fn SegmentTree.last_inside(
     invariant if is_ready { @is_ready_for_last(node, below, from, to, above, seen) }
     invariant if is_due { @has_last(node, below, from, to, is_reached) }
     invariant operations() <= 17 * (depth - below) and tests() <= 7 * (depth - below)
-    invariant if depth == 0 { identical(above, old pending) }
+    invariant if depth == 0 { identical(above, old above) }
 
     group = @levels[below].get(node) else left_the_tree()
     k = @last_child(group, node, below, from, to, above, edit seen, is_reached)
@@ -369,10 +369,55 @@ fn SegmentTree.last_inside(
   @scan_backward(start + 1, end, to, above, edit seen, is_reached) else start
 }
 
-// Returns the first child that makes the test true, and adds those before it to `seen`. It counts
-// the children that leave the test false, since a branch to stop at the right one would usually be
-// mispredicted.
+// Returns the first child that makes the test true, and adds those before it to `seen`.
 inline fn SegmentTree.first_child(
+  self,
+  group: Group<Summary, Update>,
+  index: Int,
+  depth: Int,
+  from: Int,
+  to: Int,
+  above: Update?,
+  edit seen: Summary,
+  is_reached: fn(Summary) -> Bool,
+) -> Int {
+  spec first = index * group_size
+  spec fits = @is_group(group, index, depth)
+  spec is_ready = fits and @is_ready_for_first(index, depth + 1, from, to, above, old seen)
+  spec is_due = is_ready and @has_first(index, depth + 1, from, to, is_reached)
+
+  claim if fits { 0 <= result < group.size }
+  claim if is_ready {
+    identical(seen, @plain_fold(from, start_of(first + result, depth)))
+  }
+
+  claim if is_due { @has_first(first + result, depth, from, to, is_reached) }
+  claim before call_test<Summary>(_, folded) {
+    if is_ready { @is_forward_fold(folded, from, to) }
+  } except [is_reached]
+
+  claim operations() <= 16 and tests() <= 7 except [is_reached]
+
+  // Each branch gets its own inlined loop, which then needn't test `above` for every child.
+  var k = 0
+  if above is some(update) {
+    k = @count_unreached(group, index, depth, from, to, above, seen, is_reached)
+
+    // `befores[0]` is the identity, which mustn't be updated.
+    extended = @algebra.call_combine(seen, @algebra.call_apply(update, group.befores[max(k, 1)]))
+    seen = [seen, extended][Int(k > 0)]
+  } else {
+    k = @count_unreached(group, index, depth, from, to, above, seen, is_reached)
+    seen = @algebra.call_combine(seen, group.befores[k])
+  }
+
+  proof if is_ready { @befores_are_seen(index, depth, k, from) }
+  k
+}
+
+// Counts the children that leave the test false. It tries them all, since a branch to stop at the
+// right one would usually be mispredicted.
+inline fn SegmentTree.count_unreached(
   self,
   group: Group<Summary, Update>,
   _index: Int,
@@ -380,82 +425,58 @@ inline fn SegmentTree.first_child(
   _from: Int,
   _to: Int,
   above: Update?,
-  edit seen: Summary,
+  seen: Summary,
   is_reached: fn(Summary) -> Bool,
 ) -> Int {
   spec first = _index * group_size
   spec fits = @is_group(group, _index, _depth)
-  spec is_ready = fits and @is_ready_for_first(_index, _depth + 1, _from, _to, above, old seen)
+  spec is_ready = fits and @is_ready_for_first(_index, _depth + 1, _from, _to, above, seen)
   spec is_due = is_ready and @has_first(_index, _depth + 1, _from, _to, is_reached)
 
-  claim if fits { 0 <= result < group.size }
-  claim if is_ready {
-    identical(seen, @plain_fold(_from, start_of(first + result, _depth)))
+  claim 0 <= result < max(group.size, 1)
+  claim if is_due {
+    @has_counted_forward(first + result, first + group.size, _depth, _from, is_reached)
   }
 
-  claim if is_due { @has_first(first + result, _depth, _from, _to, is_reached) }
   claim before call_test<Summary>(_, folded) {
     if is_ready { @is_forward_fold(folded, _from, _to) }
   } except [is_reached]
 
-  claim operations() <= 16 and tests() <= 7 except [is_reached]
+  claim operations() <= 14 and tests() <= 7 except [is_reached]
 
   var k = 0
-  if above is some(update) {
-    for j in 1..group.size {
-      // Each child adds at most one to the count.
-      invariant 0 <= k < j
-      invariant if is_due {
-        @has_counted_forward(first + k, first + j, _depth, _from, is_reached)
-      }
-
-      proof if is_ready { @befores_are_seen(_index, _depth, j, _from) }
-      proof if is_due {
-        @stays_reached_forward(
-          _from,
-          _to,
-          is_reached,
-          start_of(first + k + 1, _depth),
-          start_of(first + j, _depth),
-        )
-      }
-
-      extended = @algebra.call_combine(seen, @algebra.call_apply(update, group.befores[j]))
-      k += Int(not call_test(is_reached, extended))
+  for j in 1..group.size {
+    // Each child adds at most one to the count.
+    invariant 0 <= k < j
+    invariant if is_due {
+      @has_counted_forward(first + k, first + j, _depth, _from, is_reached)
     }
 
-    // `befores[0]` is the identity, which mustn't be updated.
-    extended = @algebra.call_combine(seen, @algebra.call_apply(update, group.befores[max(k, 1)]))
-    seen = [seen, extended][Int(k > 0)]
-  } else {
-    for j in 1..group.size {
-      // The same loop as above, with no update to apply.
-      invariant 0 <= k < j
-      invariant if is_due {
-        @has_counted_forward(first + k, first + j, _depth, _from, is_reached)
-      }
-
-      proof if is_ready { @befores_are_seen(_index, _depth, j, _from) }
-      proof if is_due {
-        @stays_reached_forward(
-          _from,
-          _to,
-          is_reached,
-          start_of(first + k + 1, _depth),
-          start_of(first + j, _depth),
-        )
-      }
-
-      k += Int(not call_test(is_reached, @algebra.call_combine(seen, group.befores[j])))
+    proof if is_ready { @befores_are_seen(_index, _depth, j, _from) }
+    proof if is_due {
+      @stays_reached_forward(
+        _from,
+        _to,
+        is_reached,
+        start_of(first + k + 1, _depth),
+        start_of(first + j, _depth),
+      )
     }
 
-    seen = @algebra.call_combine(seen, group.befores[k])
+    extended = if above is some(update) {
+      @algebra.call_combine(seen, @algebra.call_apply(update, group.befores[j]))
+    } else {
+      @algebra.call_combine(seen, group.befores[j])
+    }
+
+    k += Int(not call_test(is_reached, extended))
   }
 
-  proof if is_ready { @befores_are_seen(_index, _depth, k, _from) }
   k
 }
 
+// Returns the last child that makes the test true, and adds those after it to `seen`. A group only
+// stores the folds from its start, so this has to work out those from its end.
 inline fn SegmentTree.last_child(
   self,
   group: Group<Summary, Update>,
