@@ -109,7 +109,8 @@ fn empty_group<S: Owned + Copy, U: Owned + Copy>(algebra: Algebra<S, U>) -> Grou
   Group { befores: blank, pendings: [none; group_size], summaries: blank, size: 0 }
 }
 
-// Gives an empty group its children, and returns their fold.
+// Gives an empty group its children, and returns their fold. It can't use `summarize`, which also
+// combines the spare children, since a new tree makes at most one call for each item.
 fn fill_group<S: Owned + Copy, U: Owned + Copy>(
   algebra: Algebra<S, U>,
   edit group: Group<S, U>,

@@ -63,7 +63,8 @@ inline fn fold_block<S: Owned + Copy, U: Owned + Copy>(
 }
 
 // Works out a group's `befores`, and returns the fold of its children. Folding its spare ones too
-// is faster than a test.
+// is faster than a test, and every update comes through here. So `fill_group`, which has to skip
+// them, has a loop of its own.
 inline fn summarize<S: Owned + Copy, U: Owned + Copy>(
   algebra: Algebra<S, U>,
   edit group: Group<S, U>,
