@@ -7,7 +7,7 @@ part of segment_tree
 fn SegmentTree.fold_start(self, to: Int) -> Summary {
   require 0 < to <= @leaves.size
   claim if @is_valid() { identical(result, @plain_fold(0, to)) }
-  claim operations() <= 2 * @levels.size + 15
+  claim operations() <= fold_start_calls(@levels.size)
 
   var node = block_of(to - 1)
   var folded = fold_run(@algebra, @leaves[node * block_size..to])
@@ -19,7 +19,7 @@ fn SegmentTree.fold_start(self, to: Int) -> Summary {
   for depth, level in @levels {
     invariant node == node_of(to - 1, depth)
     invariant if @is_valid() { @stands_for(folded, node, depth, start_of(node, depth), to) }
-    invariant operations() <= 2 * depth + 15
+    invariant operations() <= fold_start_calls(depth)
 
     group = level[parent(node)]
     proof if @is_valid() {
@@ -40,7 +40,8 @@ fn SegmentTree.fold_range(self, from: Int, to: Int) -> Summary {
   require 0 <= from < to <= @leaves.size
   claim if @is_valid() { identical(result, @plain_fold(from, to)) }
   claim if @is_well_formed() {
-    operations() <= if @levels.is_empty() { 15 } else { 10 * @levels.size + 30 }
+    operations()
+      <= if @levels.is_empty() { block_fold_calls } else { fold_range_calls(@levels.size) }
   }
 
   var first = block_of(from), last = block_of(to - 1), depth = 0
@@ -65,7 +66,7 @@ fn SegmentTree.fold_range(self, from: Int, to: Int) -> Summary {
         and @stands_for(right, last, depth, start_of(last, depth), to)
     }
 
-    invariant operations() <= 10 * depth + 30
+    invariant operations() <= fold_range_calls(depth)
     decreases @levels.size - depth
 
     proof if @is_valid() {

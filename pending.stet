@@ -118,8 +118,8 @@ inline fn open_paths<S: Owned + Copy, U: Owned + Copy>(
       and identical(result.1, algebra.owed(old levels, last, 0))
   }
 
-  claim if fits { operations() <= max(60 * levels.size - 32, 0) }
-  claim if fits and update is none { operations() <= max(32 * levels.size - 32, 0) }
+  claim if fits { operations() <= open_paths_calls(levels.size) }
+  claim if fits and update is none { operations() <= clear_paths_calls(levels.size) }
 
   var left: U? = none, right: U? = none
   for depth in reverse 0..levels.size {
@@ -140,8 +140,8 @@ inline fn open_paths<S: Owned + Copy, U: Owned + Copy>(
         )
     }
 
-    invariant if fits { operations() <= max(60 * (levels.size - depth) - 32, 0) }
-    invariant if fits and update is none { operations() <= max(32 * (levels.size - depth) - 32, 0) }
+    invariant if fits { operations() <= open_paths_calls(levels.size - depth) }
+    invariant if fits and update is none { operations() <= clear_paths_calls(levels.size - depth) }
 
     a = ancestor(from, depth)
     b = ancestor(to - 1, depth)
@@ -186,9 +186,10 @@ inline fn open_level<S: Owned + Copy, U: Owned + Copy>(
       )
   }
 
-  claim operations() <= if parent(a) == parent(b) { 28 } else { 60 }
+  claim operations()
+    <= if parent(a) == parent(b) { open_one_group_calls } else { open_two_groups_calls }
   claim if update is none {
-    operations() <= if old left is none and old right is none { 0 } else { 32 }
+    operations() <= if old left is none and old right is none { 0 } else { 2 * push_down_calls }
   }
 
   edit group = level[parent(b)]
@@ -214,7 +215,7 @@ inline fn push_down<S: Owned + Copy, U: Owned + Copy>(
   pending: U?,
 ) {
   claim algebra.are_updated(old group, group, 0, group.size, pending)
-  claim operations() <= if pending is none { 0 } else { 2 * group_size }
+  claim operations() <= if pending is none { 0 } else { push_down_calls }
 
   update = pending else return
   if group.size < group_size {
@@ -241,7 +242,7 @@ inline fn update_children<S: Owned + Copy, U: Owned + Copy>(
 ) {
   require 0 <= from, to <= group_size
   claim algebra.are_updated(old group, group, from, to, pending)
-  claim operations() <= if pending is none { 0 } else { 2 * max(to - from, 0) }
+  claim operations() <= if pending is none { 0 } else { child_update_calls * max(to - from, 0) }
 
   update = pending else return
   for k in from..to {

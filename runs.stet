@@ -7,7 +7,7 @@ fn SegmentTree.read_blocks(self, from: Int, to: Int) -> List<Summary> {
   require 0 <= from < to <= @leaves.size
   claim result.size == to - from
   claim if @algebra.is_lawful() { identical(result, @items()[from..to]) }
-  claim if @is_well_formed() { operations() <= 2 * (to - from) + 2 * @levels.size }
+  claim if @is_well_formed() { operations() <= read_calls(@levels.size, to - from) }
 
   prove if @is_well_formed() { @levels.size <= block_size } by {
     node_is_shift(@leaves.size - 1, block_size)
@@ -70,7 +70,7 @@ fn settle_ends<S: Owned + Copy, U: Owned + Copy>(
       )
   }
 
-  claim if fits { operations() <= max(32 * levels.size - 2, 0) }
+  claim if fits { operations() <= settle_ends_calls(levels.size) }
 
   first = block_of(from)
   last = block_of(to - 1)
@@ -133,7 +133,7 @@ fn rebuild<S: Owned + Copy, U: Owned + Copy>(
   claim if has_nothing_pending(old levels) { has_nothing_pending(levels) }
   claim if fits {
     operations()
-      <= if levels.is_empty() { items.size - 1 } else { to - from + 14 * levels.size + 29 }
+      <= if levels.is_empty() { items.size - 1 } else { rebuild_calls(levels.size, to - from) }
   }
 
   var a = block_of(from), b = block_of(to - 1)
@@ -143,9 +143,9 @@ fn rebuild<S: Owned + Copy, U: Owned + Copy>(
     invariant are_dropped_below(old levels, levels, from, to, depth)
     invariant if is_ready { algebra.are_rebuilt_until(items, levels, from, to, a, depth) }
 
-    // Each call joins two of the range's nodes into one, apart from a few at each end of a level.
+    // Each call joins two summaries into one, and the children of a to b are still to be joined.
     invariant operations()
-      <= if depth == 0 { 0 } else { to - from - group_size * (b - a) + 14 * depth + 22 }
+      <= if depth == 0 { 0 } else { to - from + overhang(depth) - group_size * (b + 1 - a) }
 
     rebuild_level(algebra, items, edit levels, from, to, a, b, depth)
     (a, b) = (parent(a), parent(b))
@@ -190,14 +190,14 @@ inline fn rebuild_level<S: Owned + Copy, U: Owned + Copy>(
     algebra.are_rebuilt_until(items, levels, _from, _to, parent(a), depth + 1)
   }
 
-  claim operations() <= fold_cost(depth, b + 1 - a)
+  claim operations() <= fold_nodes_calls(depth, b + 1 - a)
 
   for node in a..b + 1 {
     invariant if is_ready {
       algebra.are_rebuilt_until(items, levels, _from, _to, node, depth)
     }
 
-    invariant operations() <= fold_cost(depth, node - a)
+    invariant operations() <= fold_nodes_calls(depth, node - a)
 
     spec before = levels
     summary = fold_node(algebra, items, edit levels, node, depth)
@@ -247,9 +247,4 @@ inline fn fold_node<S: Owned + Copy, U: Owned + Copy>(
 
   if depth == 0 { return fold_block(algebra, items, node) }
   summarize(algebra, edit levels[depth - 1][node])
-}
-
-// The most calls that it takes to fold some nodes.
-spec fn fold_cost(depth: Int, count: Int) -> Int {
-  if depth == 0 { (block_size - 1) * count } else { (group_size - 1) * count }
 }

@@ -93,7 +93,9 @@ fn SegmentTree.first_in_range(
   claim if fits { left_the_tree never called } except [is_reached]
   claim if fits and result is some(found) { from <= found < to }
   claim if fits {
-    is_cheap_search(operations(), tests(), depth, cuts_near, cuts_far or result is not none)
+    descends = cuts_far or result is not none
+    operations() <= search_calls(depth, cuts_near, descends)
+      and tests() <= search_tests(depth, cuts_near, descends)
   } except [is_reached]
 
   claim if fits and depth == 0 and above is none {
@@ -117,10 +119,15 @@ fn SegmentTree.first_in_range(
 
     invariant if is_ready { identical(seen, @plain_fold(from, at)) }
     invariant if is_due { not @reaches(from, at, is_reached) }
+
+    // Each child so far was passed over, unless the search entered the nearest and climbed out.
     invariant if fits {
-      has_climbed = cuts_near and done > 0
-      operations() <= 2 * done + (if has_climbed { 15 * depth + 14 } else { 0 })
-        and tests() <= done + if has_climbed { 7 * depth + 8 } else { 0 }
+      if cuts_near and done > 0 {
+        operations() <= 1 + climb_calls(depth - 1) + pass_calls * (done - 1)
+          and tests() <= path_tests(depth - 1, block_size) + done - 1
+      } else {
+        operations() <= pass_calls * done and tests() <= done
+      }
     }
 
     pending = group.pendings[slot(child)]
@@ -192,7 +199,9 @@ fn SegmentTree.last_in_range(
   claim if fits { left_the_tree never called } except [is_reached]
   claim if fits and result is some(found) { from <= found < to }
   claim if fits {
-    is_cheap_search(operations(), tests(), depth, cuts_near, cuts_far or result is not none)
+    descends = cuts_far or result is not none
+    operations() <= search_calls(depth, cuts_near, descends)
+      and tests() <= search_tests(depth, cuts_near, descends)
   } except [is_reached]
 
   claim if fits and depth == 0 and above is none {
@@ -216,10 +225,15 @@ fn SegmentTree.last_in_range(
 
     invariant if is_ready { identical(seen, @plain_fold(at, to)) }
     invariant if is_due { not @reaches(at, to, is_reached) }
+
+    // Each child so far was passed over, unless the search entered the nearest and climbed out.
     invariant if fits {
-      has_climbed = cuts_near and done > 0
-      operations() <= 2 * done + (if has_climbed { 15 * depth + 14 } else { 0 })
-        and tests() <= done + if has_climbed { 7 * depth + 8 } else { 0 }
+      if cuts_near and done > 0 {
+        operations() <= 1 + climb_calls(depth - 1) + pass_calls * (done - 1)
+          and tests() <= path_tests(depth - 1, block_size) + done - 1
+      } else {
+        operations() <= pass_calls * done and tests() <= done
+      }
     }
 
     pending = group.pendings[slot(child)]
@@ -282,8 +296,8 @@ fn SegmentTree.first_inside(
     0 <= result < @leaves.size and node_of(result, depth) == index
   }
 
-  claim operations() <= 17 * depth + 30 except [is_reached]
-  claim tests() <= 7 * depth + 15 except [is_reached]
+  claim operations() <= descent_calls(depth, block_size - 1) except [is_reached]
+  claim tests() <= path_tests(depth, block_size - 1) except [is_reached]
   claim if fits and depth == 0 and old above is none {
     operations() < @leaves.size and tests() < @leaves.size
   } except [is_reached]
@@ -298,7 +312,8 @@ fn SegmentTree.first_inside(
 
     invariant if is_ready { @is_ready_for_first(node, below, from, to, above, seen) }
     invariant if is_due { @has_first(node, below, from, to, is_reached) }
-    invariant operations() <= 17 * (depth - below) and tests() <= 7 * (depth - below)
+    invariant operations() <= descent_calls(depth - below, 0)
+      and tests() <= path_tests(depth - below, 0)
     invariant if depth == 0 { identical(above, old above) }
 
     group = @levels[below].get(node) else left_the_tree()
@@ -338,8 +353,8 @@ fn SegmentTree.last_inside(
     0 <= result < @leaves.size and node_of(result, depth) == index
   }
 
-  claim operations() <= 17 * depth + 30 except [is_reached]
-  claim tests() <= 7 * depth + 15 except [is_reached]
+  claim operations() <= descent_calls(depth, block_size - 1) except [is_reached]
+  claim tests() <= path_tests(depth, block_size - 1) except [is_reached]
   claim if fits and depth == 0 and old above is none {
     operations() < @leaves.size and tests() < @leaves.size
   } except [is_reached]
@@ -354,7 +369,8 @@ fn SegmentTree.last_inside(
 
     invariant if is_ready { @is_ready_for_last(node, below, from, to, above, seen) }
     invariant if is_due { @has_last(node, below, from, to, is_reached) }
-    invariant operations() <= 17 * (depth - below) and tests() <= 7 * (depth - below)
+    invariant operations() <= descent_calls(depth - below, 0)
+      and tests() <= path_tests(depth - below, 0)
     invariant if depth == 0 { identical(above, old above) }
 
     group = @levels[below].get(node) else left_the_tree()
@@ -396,7 +412,7 @@ inline fn SegmentTree.first_child(
     if is_ready { @is_forward_fold(folded, from, to) }
   } except [is_reached]
 
-  claim operations() <= 16 and tests() <= 7 except [is_reached]
+  claim operations() <= choose_child_calls and tests() <= choose_child_tests except [is_reached]
 
   // Each branch gets its own inlined loop, which then needn't test `above` for every child.
   var k = 0
@@ -442,7 +458,9 @@ inline fn SegmentTree.count_unreached(
     if is_ready { @is_forward_fold(folded, _from, _to) }
   } except [is_reached]
 
-  claim operations() <= 14 and tests() <= 7 except [is_reached]
+  claim operations() <= pass_calls * (group_size - 1) and tests() <= choose_child_tests except [
+    is_reached,
+  ]
 
   var k = 0
   for j in 1..group.size {
@@ -503,7 +521,7 @@ inline fn SegmentTree.last_child(
     if is_ready { @is_backward_fold(folded, _from, _to) }
   } except [is_reached]
 
-  claim operations() <= 16 and tests() <= 7 except [is_reached]
+  claim operations() <= choose_child_calls and tests() <= choose_child_tests except [is_reached]
 
   prove if fits {
     @end_of(first + group.size - 1, _depth) == @end_of(_index, _depth + 1)
@@ -523,7 +541,7 @@ inline fn SegmentTree.last_child(
       @has_counted_backward(first + k, first + j - 2, _depth, _to, is_reached)
     }
 
-    invariant operations() <= 2 * (group.size - j) and tests() <= group.size - j
+    invariant operations() <= pass_calls * (group.size - j) and tests() <= group.size - j
 
     proof if is_ready {
       @node_is_seen(first + j, _depth)
@@ -572,14 +590,14 @@ inline fn SegmentTree.scan_forward(
     if is_ready { @is_forward_fold(folded, _from, end) }
   } except [is_reached]
 
-  claim operations() <= scan_cost(above, end - start) except [is_reached]
+  claim operations() <= scan_calls(above, end - start) except [is_reached]
   claim tests() <= end - start except [is_reached]
 
   run = @leaves.slice(start, end) else left_the_tree()
   for k, item in run {
     invariant if is_ready { identical(seen, @plain_fold(_from, start + k)) }
     invariant if is_due { not @reaches(_from, start + k, is_reached) }
-    invariant operations() <= scan_cost(above, k) and tests() <= k
+    invariant operations() <= scan_calls(above, k) and tests() <= k
 
     proof if is_ready { @ranges_join(_from, start + k, start + k + 1) }
     seen = @algebra.call_combine(seen, with_pending(@algebra, above, item))
@@ -612,14 +630,14 @@ inline fn SegmentTree.scan_backward(
     if is_ready { @is_backward_fold(folded, start, _to) }
   } except [is_reached]
 
-  claim operations() <= scan_cost(above, end - start) except [is_reached]
+  claim operations() <= scan_calls(above, end - start) except [is_reached]
   claim tests() <= end - start except [is_reached]
 
   run = @leaves.slice(start, end) else left_the_tree()
   for k, item in reverse run {
     invariant if is_ready { identical(seen, @plain_fold(start + k, _to)) }
     invariant if is_due { not @reaches(start + k, _to, is_reached) }
-    invariant operations() <= scan_cost(above, end - start - k) and tests() <= end - start - k
+    invariant operations() <= scan_calls(above, end - start - k) and tests() <= end - start - k
 
     proof if is_ready { @ranges_join(start + k, start + k + 1, _to) }
     seen = @algebra.call_combine(with_pending(@algebra, above, item), seen)
@@ -665,20 +683,4 @@ spec fn cuts_start(index: Int, depth: Int, from: Int) -> Bool { index <= node_of
 // Whether it has items past a range's end.
 spec fn SegmentTree.cuts_end(self, index: Int, depth: Int, to: Int) -> Bool {
   node_of(to, depth) <= index and to < @leaves.size
-}
-
-spec fn scan_cost<U: Owned + Copy>(above: U?, count: Int) -> Int {
-  if above is none { count } else { 2 * count }
-}
-
-// Limits the calls that it takes to search a node. A search may climb from a place inside the node,
-// and may descend to its answer or to the range's other end. Only doing both takes two paths.
-spec fn is_cheap_search(calls: Int, tries: Int, depth: Int, climbs: Bool, descends: Bool) -> Bool {
-  if not climbs {
-    calls <= 17 * depth + 32 and tries <= 7 * depth + 16
-  } else if not descends {
-    calls <= 15 * depth + 30 and tries <= 7 * depth + 16
-  } else {
-    calls <= 32 * depth + 44 and tries <= 14 * depth + 25
-  }
 }

@@ -15,7 +15,7 @@ part nodes, pending, summaries
 part build, fold, runs, search, update
 
 // What the claims mean, and why they hold. None of it is compiled.
-part model, shape
+part limits, model, shape
 part proofs/closing, proofs/identity, proofs/laws, proofs/opening, proofs/reading
 part proofs/rebuilding, proofs/searching
 

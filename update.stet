@@ -28,7 +28,8 @@ fn update_eagerly<S: Owned + Copy, U: Owned + Copy>(
   }
 
   claim if fits {
-    operations() <= if levels.is_empty() { 2 * items.size - 1 } else { 14 * levels.size + 77 }
+    operations()
+      <= if levels.is_empty() { 2 * items.size - 1 } else { update_eagerly_calls(levels.size) }
   }
 
   for edit item in items[from..to] { item = algebra.call_apply(update, item) }
@@ -70,7 +71,7 @@ fn update_all<S: Owned + Copy, U: Owned + Copy>(
     algebra.is_update(_items, old levels, 0, _items.size, update, _items, levels, result)
   }
 
-  claim operations() <= 23
+  claim operations() <= update_all_calls
 
   top = levels.size - 1
   update_children(algebra, edit levels[top][0], 0, levels[top][0].size, update)
@@ -107,7 +108,8 @@ fn update_lazily<S: Owned + Copy, U: Owned + Copy>(
   }
 
   claim if fits {
-    operations() <= if levels.is_empty() { 2 * items.size - 1 } else { 74 * levels.size + 34 }
+    operations()
+      <= if levels.is_empty() { 2 * items.size - 1 } else { update_lazily_calls(levels.size) }
   }
 
   first = block_of(from)
@@ -225,7 +227,7 @@ inline fn carry_up<S: Owned + Copy, U: Owned + Copy>(
     algebra.are_sound(_items, levels) and algebra.is_total(result, _items, levels)
   }
 
-  claim operations() <= 14 * levels.size
+  claim operations() <= carry_up_calls(levels.size)
 
   var a = block_of(from), b = block_of(to - 1), left = left_block, right = right_block
   for depth in 0..levels.size {
@@ -238,7 +240,7 @@ inline fn carry_up<S: Owned + Copy, U: Owned + Copy>(
         and (a == b or identical(left, contents[a]))
     }
 
-    invariant operations() <= 14 * depth
+    invariant operations() <= carry_up_calls(depth)
 
     spec (before, old_left, old_right) = (levels, left, right)
     close_level(algebra, edit levels[depth], a, b, edit left, edit right)
@@ -272,7 +274,7 @@ inline fn close_level<S: Owned + Copy, U: Owned + Copy>(
         or identical(left, algebra.plain_fold(level[parent(a)].summaries)))
   }
 
-  claim operations() <= 14
+  claim operations() <= 2 * group_fold_calls
 
   // A swap needs no copy.
   edit group = level[parent(b)]
