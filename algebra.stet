@@ -141,7 +141,7 @@ pub spec fn is_plain_replacement<S: Exact>(items: [S], from: Int, run: [S], repl
 }
 
 // How many times the function that makes the claim has called the algebra's functions.
-spec fn operations() -> Int {
+internal spec fn operations() -> Int {
   Algebra.call_combine.calls.size + Algebra.call_compose.calls.size + Algebra.call_apply.calls.size
 }
 

@@ -1,5 +1,5 @@
 // Claims about the package that don't belong on any one of its functions.
-import ./segment_tree { Algebra, Outcome, SegmentTree, Verdict, height }
+import ./segment_tree { Algebra, Outcome, SegmentTree, Verdict, height, operations }
 
 // The tree's answers rest on no law that the checker doesn't try.
 pub proof fn checker_tries_every_law(algebra: Algebra<Int, Int>) {
@@ -113,9 +113,19 @@ pub fn rewrite_never_panics(
   tree.rewrite(from, to, (index, _) => verdicts.get(index) else :decline)
 }
 
-// The limits, worked out for a million items. A test can't count that many calls.
-pub proof fn a_million_items_are_cheap() {
-  claim 999_998 + 16 * height(1_000_000) < 4_010_000
-  claim 2 * 1_000_000 + height(1_000_000) < 4_010_000
-  claim 12 * height(1_000_000) + 63 < 1000
+// README.md's worked example of a limit on calls.
+pub fn a_million_items_are_cheap(
+  tree: SegmentTree<Int, Int>,
+  update_from: Int,
+  update_to: Int,
+  update: Int,
+  from: Int,
+  to: Int,
+) -> Int {
+  proved require tree.is_well_formed(), tree.size() == 1_000_000
+  claim operations() <= 303
+
+  // The table's limit is 12h + 63.
+  prove height(1_000_000) == 20
+  tree.preview(update_from, update_to, update, from, to)
 }
