@@ -87,7 +87,9 @@ pub spec fn Algebra.has_no_identity(self, items: [Summary]) -> Bool {
   every item in items { not @is_identity(item) }
 }
 
-// Whether the identity only ever comes from identities, as when a summary counts its items.
+// Whether the identity always means "no items", as none does in an optional summary. This is about
+// every value of the type, so a summary that counts its items usually fails it: no rows with a
+// height of 5 and no rows with a height of -5 combine to the identity.
 pub spec fn Algebra.shows_emptiness(self) -> Bool {
   every a: Summary {
     every b: Summary {

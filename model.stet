@@ -1,6 +1,21 @@
 // What the layout stands for, in the words that the claims use. None of it is compiled.
 //
 // The root counts as node 0 at depth `levels.size`. It has no pending update.
+//
+// A helper's claims are under conditions, which have the same names in every file. Each adds to
+// those before it, and a helper only defines the ones that it needs.
+// - `fits`: the tree has the right shape for its size, and the helper's arguments are places in it.
+//   This needs no law, so it's what the limits on calls and the claims about panics rest on.
+// - `is_ready`: the algebra is lawful too, and the summaries and the arguments hold what this step
+//   expects. The claims about answers rest on this.
+// - `is_due`: in a search, the test also stays true once it's true, and hasn't turned true yet. So
+//   the answer is still ahead, and the helper has to find it if it's in the helper's part.
+//
+// A parameter that starts with _, such as `_items`, `_from` or `_index`, is for the claims alone,
+// which need it to say what part of the plain array the helper is working on. The code never reads
+// it.
+//
+// A tree is eager while `is_lazy` is false. Nothing is pending then, so its leaves are its items.
 
 part of segment_tree
 

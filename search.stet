@@ -3,6 +3,9 @@
 //
 // A search doesn't change the tree. It carries the updates that are pending at a node and above it
 // down with it, composed as `above`.
+//
+// Once a search knows which node its answer is in, it only passes `from` and `to` along for the
+// claims. The same goes for `first_child`'s `index` and `depth`.
 
 part of segment_tree
 
@@ -458,9 +461,8 @@ inline fn SegmentTree.count_unreached(
     if is_ready { @is_forward_fold(folded, _from, _to) }
   } except [is_reached]
 
-  claim operations() <= pass_calls * (group_size - 1) and tests() <= choose_child_tests except [
-    is_reached,
-  ]
+  claim operations() <= pass_calls * (group_size - 1) except [is_reached]
+  claim tests() <= choose_child_tests except [is_reached]
 
   var k = 0
   for j in 1..group.size {
@@ -481,6 +483,7 @@ inline fn SegmentTree.count_unreached(
       )
     }
 
+    // `with_pending` would copy the summary.
     extended = if above is some(update) {
       @algebra.call_combine(seen, @algebra.call_apply(update, group.befores[j]))
     } else {

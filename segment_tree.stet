@@ -14,7 +14,9 @@ part nodes, pending, summaries
 // The work behind the methods in this file.
 part build, fold, runs, search, update
 
-// What the claims mean, and why they hold. None of it is compiled.
+// What the claims mean, and why they hold. None of it is compiled. Before you read a helper's
+// claims, see the top of model.stet for `fits`, `is_ready`, `is_due` and the parameters that start
+// with _.
 part limits, model, shape
 part proofs/closing, proofs/identity, proofs/laws, proofs/opening, proofs/reading
 part proofs/rebuilding, proofs/searching
@@ -93,7 +95,7 @@ pub fn SegmentTree.get(self, index: Int) -> Summary? {
   claim if @is_well_formed() { operations() <= height(@size()) }
 
   proof if @is_well_formed() { levels_are_few(@leaves.size, @levels.size) }
-  proof if @shows_emptiness() { @is_solid() }
+  proof if @shows_emptiness() { @rule_out_stray_identities() }
   item = try @leaves.get(index)
   @seen_from_root(index, 0, item)
 }
@@ -112,7 +114,7 @@ pub fn SegmentTree.read(self, from: Int, to: Int) -> List<Summary> fails Invalid
   claim if fails { operations() == 0 }
 
   proof if @is_well_formed() { levels_are_few(@leaves.size, @levels.size) }
-  proof if @shows_emptiness() { @is_solid() }
+  proof if @shows_emptiness() { @rule_out_stray_identities() }
   proof if @is_valid() and not @is_lazy { @algebra.leaves_are_items(@leaves, @levels) }
   check_range(from, to, @size())
   if from == to { return [] }
@@ -132,7 +134,7 @@ pub fn SegmentTree.fold(self, from: Int, to: Int) -> Summary fails InvalidRange 
   claim if fails { operations() == 0 }
 
   proof if @is_well_formed() { levels_are_few(@leaves.size, @levels.size) }
-  proof if @shows_emptiness() { @is_solid() }
+  proof if @shows_emptiness() { @rule_out_stray_identities() }
   check_range(from, to, @size())
   if from == to { return @algebra.identity }
   proof if @is_valid() {
@@ -163,7 +165,7 @@ pub fn SegmentTree.update(edit self, from: Int, to: Int, update: Update) fails I
   claim if fails { operations() == 0 }
 
   proof if @is_well_formed() { levels_are_few(@leaves.size, @levels.size) }
-  proof if @shows_emptiness() { @is_solid() }
+  proof if @shows_emptiness() { @rule_out_stray_identities() }
   check_range(from, to, @size())
   if from == to { return }
   if @can_scan(from, to) {
@@ -220,7 +222,7 @@ pub fn SegmentTree.preview(
   }
 
   if start >= end { return @fold(from, to) }
-  proof if @shows_emptiness() { @algebra.fold_is_solid(@items()[start..end]) }
+  proof if @shows_emptiness() { @algebra.fold_is_not_identity(@items()[start..end]) }
 
   // An update distributes, so the items that are in both ranges can get it all at once.
   var folded = @algebra.call_apply(update, @fold(start, end))
@@ -248,7 +250,7 @@ pub fn SegmentTree.replace(edit self, from: Int, run: [Summary]) fails InvalidRa
   claim if (old self).is_well_formed() { operations() <= run.size + 16 * height(@size()) }
 
   proof if @is_well_formed() { levels_are_few(@leaves.size, @levels.size) }
-  proof if @shows_emptiness() { @is_solid() }
+  proof if @shows_emptiness() { @rule_out_stray_identities() }
   to = from.saturating_add(run.size)
   check_range(from, to, @size())
   if from == to { return }
@@ -386,7 +388,7 @@ pub fn SegmentTree.find_first(self, from: Int, to: Int, is_reached: fn(Summary) 
   claim if fails { operations() == 0 and tests() == 0 } except [is_reached]
 
   proof if @is_well_formed() { levels_are_few(@leaves.size, @levels.size) }
-  proof if @shows_emptiness() { @is_solid() }
+  proof if @shows_emptiness() { @rule_out_stray_identities() }
   check_range(from, to, @size())
   if from == to { return none }
   found = @first_in(from, to, is_reached)
@@ -429,7 +431,7 @@ pub fn SegmentTree.find_last(self, from: Int, to: Int, is_reached: fn(Summary) -
   claim if fails { operations() == 0 and tests() == 0 } except [is_reached]
 
   proof if @is_well_formed() { levels_are_few(@leaves.size, @levels.size) }
-  proof if @shows_emptiness() { @is_solid() }
+  proof if @shows_emptiness() { @rule_out_stray_identities() }
   check_range(from, to, @size())
   if from == to { return none }
   found = @last_in(from, to, is_reached)
